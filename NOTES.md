@@ -1,0 +1,17 @@
+# Notes
+
+## Open questions
+SPEC.md leaves these open. Each says what the package does today.
+- **An inner and an outer timer run out on the same tick. Does the inner timeout replace the outer?** No. The inner one goes first, and the outer one follows unless its mode was left. Otherwise a safety limit, such as the longest defrost, could be lost to a coincidence.
+- **A timer runs out while its guards are all false. Does it wait for them?** No, it's spent, as in UML. To try again, add a last timeout with no guard, from the mode to itself.
+- **Does a transition from a group to a mode inside it leave the group?** No, unlike SCXML's default. Leaving it would restart the timers of parts that the transition doesn't mention, such as the compressor delay.
+- **Must a saved controller survive a change to its chart?** The two integers have no room for a version, so the caller keeps one. `restore` refuses words that break the chart's rules, but can't tell when another chart's words happen to fit.
+
+## Rules that always hold
+1. Each active group of alternatives has exactly one active mode. Each part of an active parallel group is active, and nothing is active inside a mode that isn't.
+2. An inner transition takes precedence over an outer one.
+3. Exits always come before entries. A mode is left before the group around it, and entered after it.
+4. Leaving a mode cancels its timer without touching any other.
+5. A timer runs out exactly on time, once, however the ticks are batched.
+6. A controller that's restored from its two integers carries on as if it had never stopped.
+7. No event and no tick allocates.
