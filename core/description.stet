@@ -1,0 +1,19 @@
+// What a caller writes to describe a controller, and what can be wrong with it.
+import ./bits { word_size }
+import ./enum { Enum }
+import ./hierarchy { Kind }
+
+// A mode and all that's inside it. Build one with `leaf`, `one_of` and `all_of`.
+pub data Tree<Mode: Enum> { mode: Mode, kind: Kind, children: List<Tree<Mode>> }
+
+pub type ChartError<Mode: Enum> = too_many_modes | repeated_mode(Mode) | no_alternatives(Mode)
+
+ChartError<Mode: Enum + Shown> is Shown {
+  fn text(self) -> Text {
+    match self {
+      :too_many_modes => "a chart has room for {word_size} modes, counting its groups"
+      :repeated_mode(mode) => "{mode} is in the tree twice"
+      :no_alternatives(mode) => "{mode} is a group of alternatives, but has none"
+    }
+  }
+}

@@ -1,0 +1,50 @@
+// How the modes nest, as masks.
+//
+// A mode is a bit, and a configuration is a word with the bits of the active modes. Modes are
+// numbered in the order they're written, so a group's bit is below those of all that's inside it.
+import ./bits { Bit, bit, has, lowest, word_size }
+
+// A mode with nothing inside it is a parallel group of no parts.
+pub type Kind = alternatives | parallel
+
+pub data Node { kind: Kind, ancestors: u64, children: u64 = 0, descendants: u64 = 0 }
+
+pub type Hierarchy { pub readonly nodes: List<Node> } where nodes.size <= word_size
+
+pub const root = 0
+
+pub fn Hierarchy.new() -> Hierarchy { Hierarchy { nodes: [] } }
+
+// Gives a mode the next bit, or returns none if the word is full. Only the root has no parent.
+pub fn Hierarchy.add(edit self, kind: Kind, parent: Bit?) -> Bit? {
+  mode = try Bit.of(@nodes.size)
+  var ancestors: u64 = 0
+  if parent is some(group) {
+    ancestors = @lineage(group)
+    @nodes[group].children |= bit(mode)
+  }
+
+  for outer in 0..mode {
+    if has(ancestors, outer) { @nodes[outer].descendants |= bit(mode) }
+  }
+
+  @nodes.push(Node { kind, ancestors })
+  mode
+}
+
+// A mode and all the groups around it.
+pub fn Hierarchy.lineage(self, mode: Bit) -> u64 { @nodes[mode].ancestors | bit(mode) }
+
+// The configuration that has `target`, and the first alternative wherever that leaves a choice.
+pub fn Hierarchy.configuration_with(self, target: Bit) -> u64 {
+  var active = @lineage(target)
+  for mode, node in @nodes {
+    if not has(active, mode) { continue }
+    match node.kind {
+      :parallel => active |= node.children
+      :alternatives => if (active & node.children) == 0 { active |= bit(lowest(node.children)) }
+    }
+  }
+
+  active
+}

@@ -1,0 +1,49 @@
+import modes { Chart, Enum, Tree, all_of, leaf, one_of }
+
+type Mode = pump | off | on | cycle | heating | defrosting | fan | slow | fast
+
+fn first_modes(tree: Tree<Mode>) -> List<Mode> {
+  chart = Chart<Mode>.compile(tree)
+  controller = chart.start()
+  Mode.all.filter(mode => chart.is_active(controller, mode))
+}
+
+fn running() -> Tree<Mode> {
+  all_of(:on, [
+    one_of(:cycle, [leaf(:heating), leaf(:defrosting)]),
+    one_of(:fan, [leaf(:fast), leaf(:slow)]),
+  ])
+}
+
+test "a controller starts in every part, and in the first of each group of alternatives" {
+  expect first_modes(running()) == [:on, :cycle, :heating, :fan, :fast]
+  expect first_modes(one_of(:pump, [leaf(:off), running()])) == [:pump, :off]
+  expect first_modes(leaf(:pump)) == [:pump]
+}
+
+test "a mode can't be in two places" {
+  expect first_modes(one_of(:pump, [leaf(:slow), running()])) fails :repeated_mode(:slow)
+}
+
+test "a group of alternatives needs at least one" {
+  expect first_modes(all_of(:on, [one_of(:fan, [])])) fails :no_alternatives(:fan)
+}
+
+data Numbered { number: u8 }
+
+Numbered is Enum {
+  fn count() -> Size { 256 }
+  fn position(self) -> Size { @number }
+}
+
+fn nest(depth: u8) -> Tree<Numbered> {
+  var tree = leaf(Numbered { number: 0 })
+  for number in 1..depth { tree = one_of(Numbered { number }, [tree]) }
+  tree
+}
+
+test "64 modes fit, and 65 don't" {
+  chart = Chart<Numbered>.compile(nest(64))
+  expect chart.is_active(chart.start(), Numbered { number: 0 })
+  expect Chart<Numbered>.compile(nest(65)) fails :too_many_modes
+}
