@@ -15,3 +15,7 @@ SPEC.md leaves these open. Each says what the package does today.
 5. A timer runs out exactly on time, once, however the ticks are batched.
 6. A controller that's restored from its two integers carries on as if it had never stopped.
 7. No event and no tick allocates.
+
+## Other rules
+- An inner transition that's enabled holds back the outer ones, even if it then loses to a transition in an earlier parallel part.
+- A mode that's left out of the tree is never active, so several models of a product can share one Mode type.

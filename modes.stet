@@ -5,14 +5,19 @@ pub module
 import ./core/bits
 import ./core/description
 import ./core/enum
-import ./core/hierarchy { Hierarchy, root }
+import ./core/hierarchy
+import ./core/machine { Change, Machine, State }
 import ./core/numbering { Numbering, number }
+import ./core/step
 
 pub type Kind = hierarchy.Kind
 
 pub trait Enum = enum.Enum
 pub type Tree<Mode: Enum> = description.Tree<Mode>
+pub type Transition<Mode: Enum, Event: Enum> = description.Transition<Mode, Event>
 pub type ChartError<Mode: Enum> = description.ChartError<Mode>
+pub type Step<Mode: Enum> = step.Step<Mode>
+pub type Action<Mode: Enum> = step.Action<Mode>
 
 // A mode with nothing inside it.
 pub fn leaf<Mode: Enum>(mode: Mode) -> Tree<Mode> { all_of(mode, []) }
@@ -28,21 +33,40 @@ pub fn all_of<Mode: Enum>(mode: Mode, take parts: List<Tree<Mode>>) -> Tree<Mode
 }
 
 // A compiled description. It never changes, so any number of controllers can share it.
-pub type Chart<Mode: Enum> { numbering: Numbering<Mode>, hierarchy: Hierarchy }
+pub type Chart<Mode: Enum, Event: Enum> { numbering: Numbering<Mode>, machine: Machine }
 
 // One running machine. Use it only with the chart that it came from.
-pub type Controller<Mode: Enum> { active: u64 }
+pub type Controller<Mode: Enum> { state: State }
 
-pub fn Chart.compile(tree: Tree<Mode>) -> Chart<Mode> fails ChartError<Mode> {
-  (numbering, hierarchy) = number(tree)
-  Chart { numbering, hierarchy }
+pub fn Chart.compile(tree: Tree<Mode>, transitions: [Transition<Mode, Event>]) -> Chart<Mode, Event>
+    fails ChartError<Mode> {
+  (numbering, nesting) = number(tree)
+  var chart = Chart<Mode, Event> { numbering, machine: Machine(nesting, Event.count()) }
+  for transition in transitions { chart.add(transition) }
+  chart
 }
 
-// Returns a controller in its first modes.
-pub fn Chart.start(self) -> Controller<Mode> {
-  Controller { active: @hierarchy.configuration_with(root) }
+fn Chart.add(edit self, transition: Transition<Mode, Event>) fails ChartError<Mode> {
+  source = @numbering.bit_of(transition.from)
+  target = @numbering.bit_of(transition.to)
+  @machine.add(transition.on.position(), source, target) catch _ {
+    fail :crosses_parts(transition.from, transition.to)
+  }
+}
+
+// Returns a controller in its first modes, and the step that enters them.
+pub fn Chart.start(self) -> (Controller<Mode>, Step<Mode>) {
+  state = @machine.start()
+  (Controller { state }, step.of(Change { exits: 0, entries: state.active }, @numbering.modes))
+}
+
+// Takes the transitions that an event calls for. If there are none, the step is empty.
+pub fn Chart.send(self, edit controller: Controller<Mode>, event: Event) -> Step<Mode> {
+  from self
+
+  step.of(@machine.send(edit controller.state, event.position()), @numbering.modes)
 }
 
 pub fn Chart.is_active(self, controller: Controller<Mode>, mode: Mode) -> Bool {
-  @numbering.find(mode) is some(at) and bits.has(controller.active, at)
+  @numbering.find(mode) is some(at) and bits.has(controller.state.active, at)
 }

@@ -13,3 +13,9 @@ pub fn lowest(word: u64) -> Bit {
 
   word.trailing_zeros()
 }
+
+pub fn highest(word: u64) -> Bit {
+  require word != 0
+
+  word_size - 1 - word.leading_zeros()
+}

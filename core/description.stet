@@ -6,7 +6,15 @@ import ./hierarchy { Kind }
 // A mode and all that's inside it. Build one with `leaf`, `one_of` and `all_of`.
 pub data Tree<Mode: Enum> { mode: Mode, kind: Kind, children: List<Tree<Mode>> }
 
-pub type ChartError<Mode: Enum> = too_many_modes | repeated_mode(Mode) | no_alternatives(Mode)
+// While `from` is active, `on` takes the controller to `to`.
+pub data Transition<Mode: Enum, Event: Enum> { from: Mode, on: Event, to: Mode }
+
+pub type ChartError<Mode: Enum> =
+  | too_many_modes
+  | repeated_mode(Mode)
+  | no_alternatives(Mode)
+  | unknown_mode(Mode)
+  | crosses_parts(Mode, Mode)
 
 ChartError<Mode: Enum + Shown> is Shown {
   fn text(self) -> Text {
@@ -14,6 +22,8 @@ ChartError<Mode: Enum + Shown> is Shown {
       :too_many_modes => "a chart has room for {word_size} modes, counting its groups"
       :repeated_mode(mode) => "{mode} is in the tree twice"
       :no_alternatives(mode) => "{mode} is a group of alternatives, but has none"
+      :unknown_mode(mode) => "a transition names {mode}, which isn't in the tree"
+      :crosses_parts(from, to) => "{from} can't lead to {to}, which is in a part parallel to it"
     }
   }
 }

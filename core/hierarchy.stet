@@ -2,7 +2,7 @@
 //
 // A mode is a bit, and a configuration is a word with the bits of the active modes. Modes are
 // numbered in the order they're written, so a group's bit is below those of all that's inside it.
-import ./bits { Bit, bit, has, lowest, word_size }
+import ./bits { Bit, bit, has, highest, lowest, word_size }
 
 // A mode with nothing inside it is a parallel group of no parts.
 pub type Kind = alternatives | parallel
@@ -47,4 +47,32 @@ pub fn Hierarchy.configuration_with(self, target: Bit) -> u64 {
   }
 
   active
+}
+
+// The modes that a transition replaces: it exits those that are active, and enters no others.
+// Returns none if it goes from one part of a parallel group to another.
+pub fn Hierarchy.replaced(self, source: Bit, target: Bit) -> u64? {
+  path = @lineage(target)
+  var scope = highest(path & @lineage(source))
+  if scope != source and scope != target and @nodes[scope].kind == :parallel { return none }
+
+  // The parts of a parallel group that don't hold the target are left alone.
+  while scope != target {
+    if @nodes[scope].kind == :alternatives { return @nodes[scope].descendants }
+    scope = lowest(path & @nodes[scope].children)
+  }
+
+  bit(target) | @nodes[target].descendants
+}
+
+// The first of `modes` that has none of the others inside it.
+pub fn Hierarchy.first_innermost(self, modes: u64) -> Bit {
+  require modes != 0
+
+  var inner = modes
+  loop {
+    mode = lowest(inner)
+    inner &= (inner - 1) & @nodes[mode].descendants
+    if inner == 0 { return mode }
+  }
 }

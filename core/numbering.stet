@@ -28,3 +28,7 @@ fn Numbering.add(edit self, edit hierarchy: Hierarchy, tree: Tree<Mode>, parent:
 
 // Returns none for a mode that isn't in the tree.
 pub fn Numbering.find(self, mode: Mode) -> Bit? { @bit_by_position[mode.position()] }
+
+pub fn Numbering.bit_of(self, mode: Mode) -> Bit fails ChartError<Mode> {
+  @find(mode) else fail :unknown_mode(mode)
+}

@@ -1,10 +1,11 @@
 import modes { Chart, Enum, Tree, all_of, leaf, one_of }
 
 type Mode = pump | off | on | cycle | heating | defrosting | fan | slow | fast
+type Event = go | stop
 
 fn first_modes(tree: Tree<Mode>) -> List<Mode> {
-  chart = Chart<Mode>.compile(tree)
-  controller = chart.start()
+  chart = Chart<Mode, Event>.compile(tree, [])
+  (controller, _) = chart.start()
   Mode.all.filter(mode => chart.is_active(controller, mode))
 }
 
@@ -43,7 +44,7 @@ fn nest(depth: u8) -> Tree<Numbered> {
 }
 
 test "64 modes fit, and 65 don't" {
-  chart = Chart<Numbered>.compile(nest(64))
-  expect chart.is_active(chart.start(), Numbered { number: 0 })
-  expect Chart<Numbered>.compile(nest(65)) fails :too_many_modes
+  chart = Chart<Numbered, Event>.compile(nest(64), [])
+  expect chart.is_active(chart.start().0, Numbered { number: 0 })
+  expect Chart<Numbered, Event>.compile(nest(65), []) fails :too_many_modes
 }

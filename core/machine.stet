@@ -1,0 +1,65 @@
+// Runs a chart. Modes are bits here, events are numbers and transitions are masks.
+import ./bits { Bit, bit }
+import ./hierarchy { Hierarchy, root }
+
+pub data State { active: u64 }
+
+// The modes that a step left, and those that it entered. A mode that restarted is in both.
+pub data Change { exits: u64, entries: u64 }
+
+// What a transition does to a word.
+data Update { clear: u64 = 0, set: u64 = 0 }
+
+fn Update.applied_to(self, word: u64) -> u64 { (word & ~@clear) | @set }
+
+// A compiled transition.
+data Rule { modes: Update }
+
+// The rules for one trigger. `sources` has the modes that have any, so a step looks at no others.
+type Handlers { sources: u64, by_source: List<List<Rule>> }
+
+pub type Machine { hierarchy: Hierarchy, by_event: List<Handlers> }
+
+pub data CrossesParts {}
+
+pub fn Machine.new(take hierarchy: Hierarchy, event_count: Size) -> Machine {
+  empty = Handlers { sources: 0, by_source: List.filled(hierarchy.nodes.size, []) }
+  Machine { hierarchy, by_event: List.filled(event_count, empty) }
+}
+
+// Compiles a transition. It ranks below those that its source already has.
+pub fn Machine.add(edit self, event: Size, source: Bit, target: Bit) fails CrossesParts {
+  replaced = @hierarchy.replaced(source, target) else fail CrossesParts {}
+  entered = replaced & @hierarchy.configuration_with(target)
+
+  edit handlers = @by_event[event]
+  handlers.sources |= bit(source)
+  handlers.by_source[source].push(Rule { modes: Update { clear: replaced, set: entered } })
+}
+
+pub fn Machine.start(self) -> State { State { active: @hierarchy.configuration_with(root) } }
+
+pub fn Machine.send(self, edit state: State, event: Size) -> Change {
+  @step(edit state, @by_event[event], state.active)
+}
+
+// Offers a trigger to each of the `offered` modes, from the inside out.
+inline fn Machine.step(self, edit state: State, handlers: Handlers, offered: u64) -> Change {
+  before = state.active
+  var waiting = offered & handlers.sources, replaced: u64 = 0
+  while waiting != 0 {
+    source = @hierarchy.first_innermost(waiting)
+    waiting &= ~bit(source)
+    rule = handlers.by_source[source].first() else continue
+
+    // The groups around the source lose their turn, even if this rule then loses to an earlier
+    // part's, by wanting to replace the same modes.
+    waiting &= ~@hierarchy.nodes[source].ancestors
+    if (rule.modes.clear & replaced) != 0 { continue }
+
+    replaced |= rule.modes.clear
+    state.active = rule.modes.applied_to(state.active)
+  }
+
+  Change { exits: before & replaced, entries: state.active & replaced }
+}
