@@ -2,11 +2,13 @@
 
 pub module
 
-import ./core/bits
+import type_parts { Nothing }
+import ./core/bits { bit, word_size }
+import ./core/conditions as condition_set
 import ./core/description
 import ./core/enum
 import ./core/hierarchy
-import ./core/machine { Change, Machine, State }
+import ./core/machine { Change, Guards, Machine, State }
 import ./core/numbering { Numbering, number }
 import ./core/step
 
@@ -14,7 +16,12 @@ pub type Kind = hierarchy.Kind
 
 pub trait Enum = enum.Enum
 pub type Tree<Mode: Enum> = description.Tree<Mode>
-pub type Transition<Mode: Enum, Event: Enum> = description.Transition<Mode, Event>
+
+pub type Transition<Mode: Enum, Event: Enum, Condition: Enum = Nothing> =
+  description.Transition<Mode, Event, Condition>
+
+pub type Guard<Mode: Enum, Condition: Enum = Nothing> = description.Guard<Mode, Condition>
+pub type Conditions<Condition: Enum> = condition_set.Conditions<Condition>
 pub type ChartError<Mode: Enum> = description.ChartError<Mode>
 pub type Step<Mode: Enum> = step.Step<Mode>
 pub type Action<Mode: Enum> = step.Action<Mode>
@@ -33,23 +40,40 @@ pub fn all_of<Mode: Enum>(mode: Mode, take parts: List<Tree<Mode>>) -> Tree<Mode
 }
 
 // A compiled description. It never changes, so any number of controllers can share it.
-pub type Chart<Mode: Enum, Event: Enum> { numbering: Numbering<Mode>, machine: Machine }
+pub type Chart<Mode: Enum, Event: Enum, Condition: Enum = Nothing> {
+  numbering: Numbering<Mode>,
+  machine: Machine,
+}
 
 // One running machine. Use it only with the chart that it came from.
 pub type Controller<Mode: Enum> { state: State }
 
-pub fn Chart.compile(tree: Tree<Mode>, transitions: [Transition<Mode, Event>]) -> Chart<Mode, Event>
-    fails ChartError<Mode> {
+pub fn Chart.compile(
+  tree: Tree<Mode>,
+  transitions: [Transition<Mode, Event, Condition>],
+) -> Chart<Mode, Event, Condition> fails ChartError<Mode> {
+  if Condition.count() > word_size { fail :too_many_conditions }
+
   (numbering, nesting) = number(tree)
-  var chart = Chart<Mode, Event> { numbering, machine: Machine(nesting, Event.count()) }
+  var chart = Chart<Mode, Event, Condition> { numbering, machine: Machine(nesting, Event.count()) }
   for transition in transitions { chart.add(transition) }
   chart
 }
 
-fn Chart.add(edit self, transition: Transition<Mode, Event>) fails ChartError<Mode> {
+fn Chart.add(edit self, transition: Transition<Mode, Event, Condition>) fails ChartError<Mode> {
   source = @numbering.bit_of(transition.from)
   target = @numbering.bit_of(transition.to)
-  @machine.add(transition.on.position(), source, target) catch _ {
+  var guards = Guards {}
+  for guard in transition.when {
+    match guard {
+      :holds(condition) => guards.conditions.ones |= bit(condition.position())
+      :unless(condition) => guards.conditions.zeros |= bit(condition.position())
+      :active(mode) => guards.modes.ones |= bit(@numbering.bit_of(mode))
+      :inactive(mode) => guards.modes.zeros |= bit(@numbering.bit_of(mode))
+    }
+  }
+
+  @machine.add(transition.on.position(), source, target, guards) catch _ {
     fail :crosses_parts(transition.from, transition.to)
   }
 }
@@ -61,10 +85,15 @@ pub fn Chart.start(self) -> (Controller<Mode>, Step<Mode>) {
 }
 
 // Takes the transitions that an event calls for. If there are none, the step is empty.
-pub fn Chart.send(self, edit controller: Controller<Mode>, event: Event) -> Step<Mode> {
+pub fn Chart.send(
+  self,
+  edit controller: Controller<Mode>,
+  event: Event,
+  conditions: Conditions<Condition>,
+) -> Step<Mode> {
   from self
 
-  step.of(@machine.send(edit controller.state, event.position()), @numbering.modes)
+  step.of(@machine.send(edit controller.state, event.position(), conditions.word), @numbering.modes)
 }
 
 pub fn Chart.is_active(self, controller: Controller<Mode>, mode: Mode) -> Bool {

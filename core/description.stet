@@ -6,11 +6,24 @@ import ./hierarchy { Kind }
 // A mode and all that's inside it. Build one with `leaf`, `one_of` and `all_of`.
 pub data Tree<Mode: Enum> { mode: Mode, kind: Kind, children: List<Tree<Mode>> }
 
-// While `from` is active, `on` takes the controller to `to`.
-pub data Transition<Mode: Enum, Event: Enum> { from: Mode, on: Event, to: Mode }
+// A test of the caller's conditions, or of the modes as they were before the step.
+pub type Guard<Mode: Enum, Condition: Enum> =
+  | holds(Condition)
+  | unless(Condition)
+  | active(Mode)
+  | inactive(Mode)
+
+// While `from` is active, and every guard in `when` passes, `on` takes the controller to `to`.
+pub data Transition<Mode: Enum, Event: Enum, Condition: Enum> {
+  from: Mode,
+  on: Event,
+  to: Mode,
+  when: List<Guard<Mode, Condition>> = [],
+}
 
 pub type ChartError<Mode: Enum> =
   | too_many_modes
+  | too_many_conditions
   | repeated_mode(Mode)
   | no_alternatives(Mode)
   | unknown_mode(Mode)
@@ -20,6 +33,7 @@ ChartError<Mode: Enum + Shown> is Shown {
   fn text(self) -> Text {
     match self {
       :too_many_modes => "a chart has room for {word_size} modes, counting its groups"
+      :too_many_conditions => "a chart has room for {word_size} conditions"
       :repeated_mode(mode) => "{mode} is in the tree twice"
       :no_alternatives(mode) => "{mode} is a group of alternatives, but has none"
       :unknown_mode(mode) => "a transition names {mode}, which isn't in the tree"

@@ -17,3 +17,9 @@ every variant of Nothing is Enum {
     }
   }
 }
+
+// The Condition of a chart that has none.
+Nothing is Enum {
+  fn count() -> Size { 0 }
+  fn position(self) -> Size { never }
+}

@@ -7,13 +7,24 @@ pub data State { active: u64 }
 // The modes that a step left, and those that it entered. A mode that restarted is in both.
 pub data Change { exits: u64, entries: u64 }
 
+// What a transition asks of a word: the bits that have to be set, and those that have to be clear.
+pub data Test { ones: u64 = 0, zeros: u64 = 0 }
+
+fn Test.wrong_bits(self, word: u64) -> u64 { (~word & @ones) | (word & @zeros) }
+
+pub data Guards { modes: Test = Test {}, conditions: Test = Test {} }
+
+fn Guards.pass(self, active: u64, conditions: u64) -> Bool {
+  (@modes.wrong_bits(active) | @conditions.wrong_bits(conditions)) == 0
+}
+
 // What a transition does to a word.
 data Update { clear: u64 = 0, set: u64 = 0 }
 
 fn Update.applied_to(self, word: u64) -> u64 { (word & ~@clear) | @set }
 
 // A compiled transition.
-data Rule { modes: Update }
+data Rule { guards: Guards, modes: Update }
 
 // The rules for one trigger. `sources` has the modes that have any, so a step looks at no others.
 type Handlers { sources: u64, by_source: List<List<Rule>> }
@@ -28,29 +39,37 @@ pub fn Machine.new(take hierarchy: Hierarchy, event_count: Size) -> Machine {
 }
 
 // Compiles a transition. It ranks below those that its source already has.
-pub fn Machine.add(edit self, event: Size, source: Bit, target: Bit) fails CrossesParts {
+pub fn Machine.add(edit self, event: Size, source: Bit, target: Bit, guards: Guards)
+    fails CrossesParts {
   replaced = @hierarchy.replaced(source, target) else fail CrossesParts {}
   entered = replaced & @hierarchy.configuration_with(target)
 
   edit handlers = @by_event[event]
   handlers.sources |= bit(source)
-  handlers.by_source[source].push(Rule { modes: Update { clear: replaced, set: entered } })
+  handlers.by_source[source].push(Rule { guards, modes: Update { clear: replaced, set: entered } })
 }
 
 pub fn Machine.start(self) -> State { State { active: @hierarchy.configuration_with(root) } }
 
-pub fn Machine.send(self, edit state: State, event: Size) -> Change {
-  @step(edit state, @by_event[event], state.active)
+pub fn Machine.send(self, edit state: State, event: Size, conditions: u64) -> Change {
+  @step(edit state, @by_event[event], state.active, conditions)
 }
 
 // Offers a trigger to each of the `offered` modes, from the inside out.
-inline fn Machine.step(self, edit state: State, handlers: Handlers, offered: u64) -> Change {
+inline fn Machine.step(
+  self,
+  edit state: State,
+  handlers: Handlers,
+  offered: u64,
+  conditions: u64,
+) -> Change {
   before = state.active
   var waiting = offered & handlers.sources, replaced: u64 = 0
   while waiting != 0 {
     source = @hierarchy.first_innermost(waiting)
     waiting &= ~bit(source)
-    rule = handlers.by_source[source].first() else continue
+    rules = handlers.by_source[source]
+    rule = rules.first_where(each => each.guards.pass(before, conditions)) else continue
 
     // The groups around the source lose their turn, even if this rule then loses to an earlier
     // part's, by wanting to replace the same modes.

@@ -9,3 +9,11 @@ pub fn actions<Mode: Enum + Shown>(step: Step<Mode>) -> Text {
     })
     .join(" ")
 }
+
+// Stands in for a variant with n cases.
+pub data Numbered<n> { number: Size } where number < n
+
+pub Numbered<n> is Enum {
+  fn count() -> Size { n }
+  fn position(self) -> Size { @number }
+}

@@ -1,4 +1,5 @@
-import modes { Chart, Enum, Tree, all_of, leaf, one_of }
+import modes { Chart, Tree, all_of, leaf, one_of }
+import ./helpers { Numbered }
 
 type Mode = pump | off | on | cycle | heating | defrosting | fan | slow | fast
 type Event = go | stop
@@ -30,21 +31,16 @@ test "a group of alternatives needs at least one" {
   expect first_modes(all_of(:on, [one_of(:fan, [])])) fails :no_alternatives(:fan)
 }
 
-data Numbered { number: u8 }
+type Level = Numbered<100>
 
-Numbered is Enum {
-  fn count() -> Size { 256 }
-  fn position(self) -> Size { @number }
-}
-
-fn nest(depth: u8) -> Tree<Numbered> {
-  var tree = leaf(Numbered { number: 0 })
-  for number in 1..depth { tree = one_of(Numbered { number }, [tree]) }
+fn nest(depth: Size) -> Tree<Level> {
+  var tree = leaf(Level { number: 0 })
+  for number in 1..depth { tree = one_of(Level { number }, [tree]) }
   tree
 }
 
 test "64 modes fit, and 65 don't" {
-  chart = Chart<Numbered, Event>.compile(nest(64), [])
-  expect chart.is_active(chart.start().0, Numbered { number: 0 })
-  expect Chart<Numbered, Event>.compile(nest(65), []) fails :too_many_modes
+  chart = Chart<Level, Event>.compile(nest(64), [])
+  expect chart.is_active(chart.start().0, Level { number: 0 })
+  expect Chart<Level, Event>.compile(nest(65), []) fails :too_many_modes
 }

@@ -1,4 +1,4 @@
-import modes { Chart, Transition, Tree, all_of, leaf, one_of }
+import modes { Chart, Conditions, Transition, Tree, all_of, leaf, one_of }
 import ./helpers { actions }
 
 type Mode = pump | on | cycle | heating | defrosting | fan | slow | fast | off | fault | unused
@@ -22,7 +22,7 @@ fn compile(rows: [Row]) -> Chart<Mode, Event> {
 fn steps(count: Size, moves: [(Mode, Mode)]) -> List<Text> {
   chart = compile(moves.map(((from, to)) => Row { from, on: :go, to }))
   var controller = chart.start().0
-  List.filled_by(count, _ => actions(chart.send(edit controller, :go)))
+  List.filled_by(count, _ => actions(chart.send(edit controller, :go, Conditions.of([]))))
 }
 
 fn step(moves: [(Mode, Mode)]) -> Text { steps(1, moves)[0] }
@@ -34,8 +34,8 @@ test "starting enters each group before what's inside it" {
 test "an event that no active mode handles does nothing" {
   chart = compile([Row { from: :on, on: :stop, to: :off }, Row { from: :off, on: :go, to: :on }])
   var controller = chart.start().0
-  expect chart.send(edit controller, :go).is_empty()
-  expect not chart.send(edit controller, :stop).is_empty()
+  expect chart.send(edit controller, :go, Conditions.of([])).is_empty()
+  expect not chart.send(edit controller, :stop, Conditions.of([])).is_empty()
 }
 
 test "a group is left from the inside out, and entered from the outside in" {
