@@ -13,6 +13,8 @@ import ./core/numbering { Numbering, number }
 import ./core/step
 
 pub type Kind = hierarchy.Kind
+pub type Ticks = hierarchy.Ticks
+pub type TimerLength = hierarchy.TimerLength
 
 pub trait Enum = enum.Enum
 pub type Tree<Mode: Enum> = description.Tree<Mode>
@@ -26,17 +28,28 @@ pub type ChartError<Mode: Enum> = description.ChartError<Mode>
 pub type Step<Mode: Enum> = step.Step<Mode>
 pub type Action<Mode: Enum> = step.Action<Mode>
 
-// A mode with nothing inside it.
-pub fn leaf<Mode: Enum>(mode: Mode) -> Tree<Mode> { all_of(mode, []) }
+// A mode with nothing inside it. Any mode or group may have a timer, which starts whenever it's
+// entered, and is canceled when it's left.
+pub fn leaf<Mode: Enum>(mode: Mode, timer: TimerLength? = none) -> Tree<Mode> {
+  all_of(mode, [], timer)
+}
 
 // A group of alternatives. While it's active, so is exactly one of them. It starts in the first.
-pub fn one_of<Mode: Enum>(mode: Mode, take alternatives: List<Tree<Mode>>) -> Tree<Mode> {
-  Tree { mode, kind: :alternatives, children: alternatives }
+pub fn one_of<Mode: Enum>(
+  mode: Mode,
+  take alternatives: List<Tree<Mode>>,
+  timer: TimerLength? = none,
+) -> Tree<Mode> {
+  Tree { mode, kind: :alternatives, children: alternatives, timer }
 }
 
 // A parallel group. While it's active, so are all of its parts.
-pub fn all_of<Mode: Enum>(mode: Mode, take parts: List<Tree<Mode>>) -> Tree<Mode> {
-  Tree { mode, kind: :parallel, children: parts }
+pub fn all_of<Mode: Enum>(
+  mode: Mode,
+  take parts: List<Tree<Mode>>,
+  timer: TimerLength? = none,
+) -> Tree<Mode> {
+  Tree { mode, kind: :parallel, children: parts, timer }
 }
 
 // A compiled description. It never changes, so any number of controllers can share it.
@@ -55,7 +68,8 @@ pub fn Chart.compile(
   if Condition.count() > word_size { fail :too_many_conditions }
 
   (numbering, nesting) = number(tree)
-  var chart = Chart<Mode, Event, Condition> { numbering, machine: Machine(nesting, Event.count()) }
+  machine = Machine(nesting, Event.count()) catch wide { fail :timers_too_wide(wide.bits) }
+  var chart = Chart<Mode, Event, Condition> { numbering, machine }
   for transition in transitions { chart.add(transition) }
   chart
 }
@@ -98,4 +112,9 @@ pub fn Chart.send(
 
 pub fn Chart.is_active(self, controller: Controller<Mode>, mode: Mode) -> Bool {
   @numbering.find(mode) is some(at) and bits.has(controller.state.active, at)
+}
+
+// Returns none unless the mode's timer is running.
+pub fn Chart.ticks_left(self, controller: Controller<Mode>, mode: Mode) -> Ticks? {
+  @machine.ticks_left(controller.state, try @numbering.find(mode))
 }

@@ -1,10 +1,15 @@
 // What a caller writes to describe a controller, and what can be wrong with it.
 import ./bits { word_size }
 import ./enum { Enum }
-import ./hierarchy { Kind }
+import ./hierarchy { Kind, TimerLength }
 
 // A mode and all that's inside it. Build one with `leaf`, `one_of` and `all_of`.
-pub data Tree<Mode: Enum> { mode: Mode, kind: Kind, children: List<Tree<Mode>> }
+pub data Tree<Mode: Enum> {
+  mode: Mode,
+  kind: Kind,
+  children: List<Tree<Mode>>,
+  timer: TimerLength?,
+}
 
 // A test of the caller's conditions, or of the modes as they were before the step.
 pub type Guard<Mode: Enum, Condition: Enum> =
@@ -24,6 +29,7 @@ pub data Transition<Mode: Enum, Event: Enum, Condition: Enum> {
 pub type ChartError<Mode: Enum> =
   | too_many_modes
   | too_many_conditions
+  | timers_too_wide(bits: Int)
   | repeated_mode(Mode)
   | no_alternatives(Mode)
   | unknown_mode(Mode)
@@ -34,6 +40,7 @@ ChartError<Mode: Enum + Shown> is Shown {
     match self {
       :too_many_modes => "a chart has room for {word_size} modes, counting its groups"
       :too_many_conditions => "a chart has room for {word_size} conditions"
+      :timers_too_wide(bits) => "the timers need {bits} bits, and there are {word_size}"
       :repeated_mode(mode) => "{mode} is in the tree twice"
       :no_alternatives(mode) => "{mode} is a group of alternatives, but has none"
       :unknown_mode(mode) => "a transition names {mode}, which isn't in the tree"

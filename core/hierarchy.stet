@@ -7,7 +7,17 @@ import ./bits { Bit, bit, has, highest, lowest, word_size }
 // A mode with nothing inside it is a parallel group of no parts.
 pub type Kind = alternatives | parallel
 
-pub data Node { kind: Kind, ancestors: u64, children: u64 = 0, descendants: u64 = 0 }
+// The caller chooses how long a tick is.
+pub type Ticks = Int where it >= 0
+pub type TimerLength = Int where it >= 1
+
+pub data Node {
+  kind: Kind,
+  timer: TimerLength?,
+  ancestors: u64,
+  children: u64 = 0,
+  descendants: u64 = 0,
+}
 
 pub type Hierarchy { pub readonly nodes: List<Node> } where nodes.size <= word_size
 
@@ -16,7 +26,7 @@ pub const root = 0
 pub fn Hierarchy.new() -> Hierarchy { Hierarchy { nodes: [] } }
 
 // Gives a mode the next bit, or returns none if the word is full. Only the root has no parent.
-pub fn Hierarchy.add(edit self, kind: Kind, parent: Bit?) -> Bit? {
+pub fn Hierarchy.add(edit self, kind: Kind, timer: TimerLength?, parent: Bit?) -> Bit? {
   mode = try Bit.of(@nodes.size)
   var ancestors: u64 = 0
   if parent is some(group) {
@@ -28,7 +38,7 @@ pub fn Hierarchy.add(edit self, kind: Kind, parent: Bit?) -> Bit? {
     if has(ancestors, outer) { @nodes[outer].descendants |= bit(mode) }
   }
 
-  @nodes.push(Node { kind, ancestors })
+  @nodes.push(Node { kind, timer, ancestors })
   mode
 }
 

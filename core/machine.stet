@@ -1,8 +1,9 @@
 // Runs a chart. Modes are bits here, events are numbers and transitions are masks.
-import ./bits { Bit, bit }
-import ./hierarchy { Hierarchy, root }
+import ./bits { Bit, bit, has }
+import ./hierarchy { Hierarchy, Ticks, root }
+import ./timers { Timers, TooWide }
 
-pub data State { active: u64 }
+pub data State { active: u64, timers: u64 }
 
 // The modes that a step left, and those that it entered. A mode that restarted is in both.
 pub data Change { exits: u64, entries: u64 }
@@ -24,18 +25,19 @@ data Update { clear: u64 = 0, set: u64 = 0 }
 fn Update.applied_to(self, word: u64) -> u64 { (word & ~@clear) | @set }
 
 // A compiled transition.
-data Rule { guards: Guards, modes: Update }
+data Rule { guards: Guards, modes: Update, timers: Update }
 
 // The rules for one trigger. `sources` has the modes that have any, so a step looks at no others.
 type Handlers { sources: u64, by_source: List<List<Rule>> }
 
-pub type Machine { hierarchy: Hierarchy, by_event: List<Handlers> }
+pub type Machine { hierarchy: Hierarchy, timers: Timers, by_event: List<Handlers> }
 
 pub data CrossesParts {}
 
-pub fn Machine.new(take hierarchy: Hierarchy, event_count: Size) -> Machine {
+pub fn Machine.new(take hierarchy: Hierarchy, event_count: Size) -> Machine fails TooWide {
+  timers = Timers(hierarchy)
   empty = Handlers { sources: 0, by_source: List.filled(hierarchy.nodes.size, []) }
-  Machine { hierarchy, by_event: List.filled(event_count, empty) }
+  Machine { hierarchy, timers, by_event: List.filled(event_count, empty) }
 }
 
 // Compiles a transition. It ranks below those that its source already has.
@@ -43,13 +45,24 @@ pub fn Machine.add(edit self, event: Size, source: Bit, target: Bit, guards: Gua
     fails CrossesParts {
   replaced = @hierarchy.replaced(source, target) else fail CrossesParts {}
   entered = replaced & @hierarchy.configuration_with(target)
+  modes = Update { clear: replaced, set: entered }
+
+  // A mode elsewhere that shares one of these lanes can't be active along with the source.
+  timers = Update { clear: @timers.mask(replaced), set: @timers.started(entered) }
 
   edit handlers = @by_event[event]
   handlers.sources |= bit(source)
-  handlers.by_source[source].push(Rule { guards, modes: Update { clear: replaced, set: entered } })
+  handlers.by_source[source].push(Rule { guards, modes, timers })
 }
 
-pub fn Machine.start(self) -> State { State { active: @hierarchy.configuration_with(root) } }
+pub fn Machine.start(self) -> State {
+  active = @hierarchy.configuration_with(root)
+  State { active, timers: @timers.started(active) }
+}
+
+pub fn Machine.ticks_left(self, state: State, mode: Bit) -> Ticks? {
+  if has(state.active, mode) { @timers.ticks_left(state.timers, mode) } else { none }
+}
 
 pub fn Machine.send(self, edit state: State, event: Size, conditions: u64) -> Change {
   @step(edit state, @by_event[event], state.active, conditions)
@@ -78,6 +91,7 @@ inline fn Machine.step(
 
     replaced |= rule.modes.clear
     state.active = rule.modes.applied_to(state.active)
+    state.timers = rule.timers.applied_to(state.timers)
   }
 
   Change { exits: before & replaced, entries: state.active & replaced }

@@ -20,7 +20,7 @@ fn Numbering.add(edit self, edit hierarchy: Hierarchy, tree: Tree<Mode>, parent:
   if @find(tree.mode) is not none { fail :repeated_mode(tree.mode) }
   if tree.kind == :alternatives and tree.children.is_empty() { fail :no_alternatives(tree.mode) }
 
-  at = hierarchy.add(tree.kind, parent) else fail :too_many_modes
+  at = hierarchy.add(tree.kind, tree.timer, parent) else fail :too_many_modes
   @modes.push(tree.mode)
   @bit_by_position[tree.mode.position()] = at
   for child in tree.children { @add(edit hierarchy, child, at) }
