@@ -22,6 +22,7 @@ pub type Tree<Mode: Enum> = description.Tree<Mode>
 pub type Transition<Mode: Enum, Event: Enum, Condition: Enum = Nothing> =
   description.Transition<Mode, Event, Condition>
 
+pub type Trigger<Event: Enum> = description.Trigger<Event>
 pub type Guard<Mode: Enum, Condition: Enum = Nothing> = description.Guard<Mode, Condition>
 pub type Conditions<Condition: Enum> = condition_set.Conditions<Condition>
 pub type ChartError<Mode: Enum> = description.ChartError<Mode>
@@ -77,8 +78,19 @@ pub fn Chart.compile(
 fn Chart.add(edit self, transition: Transition<Mode, Event, Condition>) fails ChartError<Mode> {
   source = @numbering.bit_of(transition.from)
   target = @numbering.bit_of(transition.to)
+  guards = @compile_guards(transition.when)
+  event: Size? = if transition.on is :event(named) { named.position() } else { none }
+  @machine.add(event, source, target, guards) catch refusal {
+    match refusal {
+      :crosses_parts => fail :crosses_parts(transition.from, transition.to)
+      :no_timer => fail :no_timer(transition.from)
+    }
+  }
+}
+
+fn Chart.compile_guards(self, when: [Guard<Mode, Condition>]) -> Guards fails ChartError<Mode> {
   var guards = Guards {}
-  for guard in transition.when {
+  for guard in when {
     match guard {
       :holds(condition) => guards.conditions.ones |= bit(condition.position())
       :unless(condition) => guards.conditions.zeros |= bit(condition.position())
@@ -87,9 +99,7 @@ fn Chart.add(edit self, transition: Transition<Mode, Event, Condition>) fails Ch
     }
   }
 
-  @machine.add(transition.on.position(), source, target, guards) catch _ {
-    fail :crosses_parts(transition.from, transition.to)
-  }
+  guards
 }
 
 // Returns a controller in its first modes, and the step that enters them.
@@ -108,6 +118,39 @@ pub fn Chart.send(
   from self
 
   step.of(@machine.send(edit controller.state, event.position(), conditions.word), @numbering.modes)
+}
+
+// Lets time pass, and calls `perform` with the step of each timeout, in order. A timer that one of
+// those steps starts counts from that moment, so the result is the same as for one tick at a time.
+pub fn Chart.advance(
+  self,
+  edit controller: Controller<Mode>,
+  ticks: Ticks,
+  conditions: Conditions<Condition>,
+  perform: fn(Step<Mode>),
+) {
+  var left: Ticks = ticks
+  while @next_timeout(edit controller, edit left, conditions) is some(next) { perform(next) }
+}
+
+// Does what `advance` does a timeout at a time, for actions that may fail, send events or change
+// the conditions. It takes the time that passed off `ticks`. Call it until it returns none, even
+// once `ticks` is 0, since several timers can run out together.
+pub fn Chart.next_timeout(
+  self,
+  edit controller: Controller<Mode>,
+  edit ticks: Ticks,
+  conditions: Conditions<Condition>,
+) -> Step<Mode>? {
+  from self
+
+  change = try @machine.next_timeout(edit controller.state, edit ticks, conditions.word)
+  step.of(change, @numbering.modes)
+}
+
+// How long the caller may sleep if no event comes. Returns none if no timer is running.
+pub fn Chart.ticks_until_timeout(self, controller: Controller<Mode>) -> Ticks? {
+  @machine.ticks_until_timeout(controller.state)
 }
 
 pub fn Chart.is_active(self, controller: Controller<Mode>, mode: Mode) -> Bool {

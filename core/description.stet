@@ -11,6 +11,9 @@ pub data Tree<Mode: Enum> {
   timer: TimerLength?,
 }
 
+// A timeout is that of the transition's own `from` mode, and no other mode sees it.
+pub type Trigger<Event: Enum> = event(Event) | timeout
+
 // A test of the caller's conditions, or of the modes as they were before the step.
 pub type Guard<Mode: Enum, Condition: Enum> =
   | holds(Condition)
@@ -21,7 +24,7 @@ pub type Guard<Mode: Enum, Condition: Enum> =
 // While `from` is active, and every guard in `when` passes, `on` takes the controller to `to`.
 pub data Transition<Mode: Enum, Event: Enum, Condition: Enum> {
   from: Mode,
-  on: Event,
+  on: Trigger<Event>,
   to: Mode,
   when: List<Guard<Mode, Condition>> = [],
 }
@@ -33,6 +36,7 @@ pub type ChartError<Mode: Enum> =
   | repeated_mode(Mode)
   | no_alternatives(Mode)
   | unknown_mode(Mode)
+  | no_timer(Mode)
   | crosses_parts(Mode, Mode)
 
 ChartError<Mode: Enum + Shown> is Shown {
@@ -44,6 +48,7 @@ ChartError<Mode: Enum + Shown> is Shown {
       :repeated_mode(mode) => "{mode} is in the tree twice"
       :no_alternatives(mode) => "{mode} is a group of alternatives, but has none"
       :unknown_mode(mode) => "a transition names {mode}, which isn't in the tree"
+      :no_timer(mode) => "{mode} has a transition on timeout, but no timer"
       :crosses_parts(from, to) => "{from} can't lead to {to}, which is in a part parallel to it"
     }
   }

@@ -30,27 +30,35 @@ data Rule { guards: Guards, modes: Update, timers: Update }
 // The rules for one trigger. `sources` has the modes that have any, so a step looks at no others.
 type Handlers { sources: u64, by_source: List<List<Rule>> }
 
-pub type Machine { hierarchy: Hierarchy, timers: Timers, by_event: List<Handlers> }
+pub type Machine {
+  hierarchy: Hierarchy,
+  timers: Timers,
+  by_event: List<Handlers>,
+  timeouts: Handlers,
+}
 
-pub data CrossesParts {}
+pub type Refusal = crosses_parts | no_timer
 
 pub fn Machine.new(take hierarchy: Hierarchy, event_count: Size) -> Machine fails TooWide {
   timers = Timers(hierarchy)
   empty = Handlers { sources: 0, by_source: List.filled(hierarchy.nodes.size, []) }
-  Machine { hierarchy, timers, by_event: List.filled(event_count, empty) }
+  Machine { hierarchy, timers, by_event: List.filled(event_count, empty), timeouts: empty }
 }
 
-// Compiles a transition. It ranks below those that its source already has.
-pub fn Machine.add(edit self, event: Size, source: Bit, target: Bit, guards: Guards)
-    fails CrossesParts {
-  replaced = @hierarchy.replaced(source, target) else fail CrossesParts {}
+// Compiles a transition, which is on a timeout if it has no event. It ranks below those that its
+// source already has.
+pub fn Machine.add(edit self, event: Size?, source: Bit, target: Bit, guards: Guards)
+    fails Refusal {
+  if event is none and @hierarchy.nodes[source].timer is none { fail :no_timer }
+
+  replaced = @hierarchy.replaced(source, target) else fail :crosses_parts
   entered = replaced & @hierarchy.configuration_with(target)
   modes = Update { clear: replaced, set: entered }
 
   // A mode elsewhere that shares one of these lanes can't be active along with the source.
   timers = Update { clear: @timers.mask(replaced), set: @timers.started(entered) }
 
-  edit handlers = @by_event[event]
+  edit handlers = if event is some(at) { @by_event[at] } else { @timeouts }
   handlers.sources |= bit(source)
   handlers.by_source[source].push(Rule { guards, modes, timers })
 }
@@ -66,6 +74,40 @@ pub fn Machine.ticks_left(self, state: State, mode: Bit) -> Ticks? {
 
 pub fn Machine.send(self, edit state: State, event: Size, conditions: u64) -> Change {
   @step(edit state, @by_event[event], state.active, conditions)
+}
+
+pub fn Machine.ticks_until_timeout(self, state: State) -> Ticks? {
+  if state.timers == 0 { return none }
+  Int(@timers.lanes.ticks_until_due(state.timers, u64(Int.max_value())))
+}
+
+// Spends `ticks` until a timer is due, and delivers that one timeout. Returns none once they're all
+// spent and nothing is due.
+pub inline fn Machine.next_timeout(
+  self,
+  edit state: State,
+  edit ticks: Ticks,
+  conditions: u64,
+) -> Change? {
+  lanes = @timers.lanes
+  if lanes.due(state.timers) == 0 {
+    // Every running lane has at least a tick left, so a single tick needs no search.
+    spent = if ticks <= 1 { u64(ticks) } else { lanes.ticks_until_due(state.timers, u64(ticks)) }
+    state.timers = lanes.count_down(state.timers, spent)
+    ticks -= Int(spent)
+    if lanes.due(state.timers) == 0 { return none }
+  }
+
+  @deliver_timeout(edit state, conditions)
+}
+
+// Timeouts that are due together get a step each. In a shared step, an inner one would take
+// precedence over an outer one, and the outer would be lost for good.
+fn Machine.deliver_timeout(self, edit state: State, conditions: u64) -> Change {
+  due = @timers.owners(@timers.lanes.due(state.timers), state.active)
+  mode = @hierarchy.first_innermost(due)
+  state.timers = @timers.stopped(state.timers, mode)
+  @step(edit state, @timeouts, bit(mode), conditions)
 }
 
 // Offers a trigger to each of the `offered` modes, from the inside out.

@@ -1,12 +1,16 @@
 // Gives each timed mode a lane. Modes that can't be active together share lanes, so the word only
 // has to hold the timers that can run at once.
-import ./bits { Bit, bit, has, highest, word_size }
+import ./bits { Bit, bit, has, highest, lowest, word_size }
 import ./hierarchy { Hierarchy, Ticks, root }
 import ./lanes { Lane, Lanes, width_for }
 
 data Timer { lane: Lane, length: u64 }
 
-pub type Timers { pub readonly lanes: Lanes, by_mode: List<Timer?> }
+pub type Timers {
+  pub readonly lanes: Lanes,
+  by_mode: List<Timer?>,
+  sharers_by_top: [u64; word_size],
+}
 
 pub data TooWide { bits: Int }
 
@@ -18,9 +22,15 @@ pub fn Timers.new(hierarchy: Hierarchy) -> Timers fails TooWide {
   bits = shares.sum(share => share.width)
   if bits > word_size { fail TooWide { bits } }
 
-  var timers = Timers { lanes: Lanes(), by_mode: List.filled(hierarchy.nodes.size, none) }
+  var timers = Timers {
+    lanes: Lanes(),
+    by_mode: List.filled(hierarchy.nodes.size, none),
+    sharers_by_top: [0; word_size],
+  }
+
   for share in shares {
     lane = timers.lanes.add(share.width)
+    timers.sharers_by_top[lane.top] = share.modes
     for mode, node in hierarchy.nodes {
       if has(share.modes, mode) and node.timer is some(length) {
         timers.by_mode[mode] = Timer { lane, length: u64(length) }
@@ -83,8 +93,24 @@ fn Timers.union(self, modes: u64, bits_of: fn(Timer) -> u64) -> u64 {
   word
 }
 
+pub fn Timers.stopped(self, word: u64, mode: Bit) -> u64 {
+  timer = @by_mode[mode] else panic("only a mode with a timer can stop one")
+  word & ~timer.lane.mask()
+}
+
 // The mode has to be active, or its lane may hold another mode's timer.
 pub fn Timers.ticks_left(self, word: u64, mode: Bit) -> Ticks? {
   lane = (try @by_mode[mode]).lane
   if lane.is_running(word) { Int(lane.count(word)) } else { none }
+}
+
+// The active modes that own the lanes in `due`, which is a result of `Lanes.due`.
+pub fn Timers.owners(self, due: u64, active: u64) -> u64 {
+  var rest = due, modes: u64 = 0
+  while rest != 0 {
+    modes |= @sharers_by_top[lowest(rest)]
+    rest &= rest - 1
+  }
+
+  modes & active
 }

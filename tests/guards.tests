@@ -18,7 +18,7 @@ fn step(rows: [Row], true_ones: [Condition]) -> Text {
 }
 
 fn passes(when: [Guard<Mode, Condition>], true_ones: [Condition]) -> Bool {
-  step([Row { from: :slow, on: :go, to: :fast, when }], true_ones) == "-slow +fast"
+  step([Row { from: :slow, on: :event(:go), to: :fast, when }], true_ones) == "-slow +fast"
 }
 
 test "every guard has to pass" {
@@ -37,9 +37,9 @@ test "a guard can test the modes of another part" {
 
 test "guards see the modes as they were before the event" {
   rows = [
-    Row { from: :heating, on: :go, to: :defrosting },
-    Row { from: :slow, on: :go, to: :still, when: [:active(:defrosting)] },
-    Row { from: :slow, on: :go, to: :fast, when: [:active(:heating)] },
+    Row { from: :heating, on: :event(:go), to: :defrosting },
+    Row { from: :slow, on: :event(:go), to: :still, when: [:active(:defrosting)] },
+    Row { from: :slow, on: :event(:go), to: :fast, when: [:active(:heating)] },
   ]
 
   expect step(rows, []) == "-slow -heating +defrosting +fast"
@@ -47,8 +47,8 @@ test "guards see the modes as they were before the event" {
 
 test "an inner transition whose guard fails leaves the event to an outer one" {
   rows = [
-    Row { from: :fan, on: :go, to: :still },
-    Row { from: :slow, on: :go, to: :fast, when: [:holds(:cold)] },
+    Row { from: :fan, on: :event(:go), to: :still },
+    Row { from: :slow, on: :event(:go), to: :fast, when: [:holds(:cold)] },
   ]
 
   expect step(rows, [:cold]) == "-slow +fast"
@@ -65,7 +65,12 @@ test "a condition can be set and cleared" {
 test "64 conditions fit, and 65 don't" {
   last = Numbered<64> { number: 63 }
   chart = Chart<Mode, Event, Numbered<64>>.compile(leaf(:pump), [
-    Transition<Mode, Event, Numbered<64>> { from: :pump, on: :go, to: :pump, when: [:holds(last)] },
+    Transition<Mode, Event, Numbered<64>> {
+      from: :pump,
+      on: :event(:go),
+      to: :pump,
+      when: [:holds(last)],
+    },
   ])
 
   var controller = chart.start().0

@@ -26,9 +26,9 @@ fn timers(chart: Chart<Mode, Event>, controller: Controller<Mode>) -> Text {
 
 test "entering a mode starts its timer, and leaving it cancels only that one" {
   chart = compile([
-    Row { from: :heating, on: :go, to: :defrosting },
-    Row { from: :resting, on: :stop, to: :running },
-    Row { from: :on, on: :stop, to: :off },
+    Row { from: :heating, on: :event(:go), to: :defrosting },
+    Row { from: :resting, on: :event(:stop), to: :running },
+    Row { from: :on, on: :event(:stop), to: :off },
   ])
 
   var controller = chart.start().0

@@ -20,7 +20,7 @@ fn compile(rows: [Row]) -> Chart<Mode, Event> {
 
 // The actions of each of several `go` events in a row, given its transitions.
 fn steps(count: Size, moves: [(Mode, Mode)]) -> List<Text> {
-  chart = compile(moves.map(((from, to)) => Row { from, on: :go, to }))
+  chart = compile(moves.map(((from, to)) => Row { from, on: :event(:go), to }))
   var controller = chart.start().0
   List.filled_by(count, _ => actions(chart.send(edit controller, :go, Conditions.of([]))))
 }
@@ -32,7 +32,10 @@ test "starting enters each group before what's inside it" {
 }
 
 test "an event that no active mode handles does nothing" {
-  chart = compile([Row { from: :on, on: :stop, to: :off }, Row { from: :off, on: :go, to: :on }])
+  chart = compile([
+    Row { from: :on, on: :event(:stop), to: :off },
+    Row { from: :off, on: :event(:go), to: :on },
+  ])
   var controller = chart.start().0
   expect chart.send(edit controller, :go, Conditions.of([])).is_empty()
   expect not chart.send(edit controller, :stop, Conditions.of([])).is_empty()
