@@ -161,3 +161,26 @@ pub fn Chart.is_active(self, controller: Controller<Mode>, mode: Mode) -> Bool {
 pub fn Chart.ticks_left(self, controller: Controller<Mode>, mode: Mode) -> Ticks? {
   @machine.ticks_left(controller.state, try @numbering.find(mode))
 }
+
+// The whole controller: the word of its modes, and the word of its timers.
+pub fn Controller.save(self) -> (u64, u64) { (@state.active, @state.timers) }
+
+pub type RestoreError = impossible_modes | impossible_timers
+
+RestoreError is Shown {
+  fn text(self) -> Text {
+    match self {
+      :impossible_modes => "the saved modes don't fit this chart"
+      :impossible_timers => "the saved timers don't fit the saved modes"
+    }
+  }
+}
+
+// Brings back a saved controller, with no actions. The chart needs the same tree and timer lengths
+// as when it was saved, but its transitions may differ.
+pub fn Chart.restore(self, saved: (u64, u64)) -> Controller<Mode> fails RestoreError {
+  (active, timers) = saved
+  if not @machine.hierarchy.is_configuration(active) { fail :impossible_modes }
+  if not @machine.timers.allow(timers, active) { fail :impossible_timers }
+  Controller { state: State { active, timers } }
+}

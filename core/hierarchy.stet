@@ -86,3 +86,21 @@ pub fn Hierarchy.first_innermost(self, modes: u64) -> Bit {
     if inner == 0 { return mode }
   }
 }
+
+// Whether a word from outside obeys the tree.
+pub fn Hierarchy.is_configuration(self, active: u64) -> Bool {
+  if (active & ~@nodes[root].descendants) != bit(root) { return false }
+  for mode, node in @nodes {
+    if not node.allows(has(active, mode), active & node.children) { return false }
+  }
+
+  true
+}
+
+fn Node.allows(self, is_active: Bool, active_children: u64) -> Bool {
+  if not is_active { return active_children == 0 }
+  match @kind {
+    :alternatives => active_children.is_power_of_two()
+    :parallel => active_children == @children
+  }
+}

@@ -31,8 +31,8 @@ data Rule { guards: Guards, modes: Update, timers: Update }
 type Handlers { sources: u64, by_source: List<List<Rule>> }
 
 pub type Machine {
-  hierarchy: Hierarchy,
-  timers: Timers,
+  pub readonly hierarchy: Hierarchy,
+  pub readonly timers: Timers,
   by_event: List<Handlers>,
   timeouts: Handlers,
 }

@@ -114,3 +114,11 @@ pub fn Timers.owners(self, due: u64, active: u64) -> u64 {
 
   modes & active
 }
+
+// Whether a word from outside holds only timers of active modes, none with more than its length.
+pub fn Timers.allow(self, word: u64, active: u64) -> Bool {
+  word == @union(active, timer => {
+    left = timer.lane.count(word)
+    if timer.lane.is_running(word) and left <= timer.length { timer.lane.started(left) } else { 0 }
+  })
+}

@@ -1,0 +1,53 @@
+import modes { Chart, Conditions, Ticks, Transition, Tree, all_of, leaf, one_of }
+import ./helpers { actions }
+
+type Mode = on | cycle | heating | defrosting | resting
+type Event = go | stop
+type Row = Transition<Mode, Event>
+
+fn compile() -> Chart<Mode, Event> {
+  tree: Tree<Mode> = all_of(:on, [
+    one_of(:cycle, [leaf(:heating, timer: 2), leaf(:defrosting, timer: 5)]),
+    leaf(:resting, timer: 2),
+  ])
+
+  Chart.compile(tree, [
+    Row { from: :heating, on: :timeout, to: :defrosting },
+    Row { from: :resting, on: :timeout, to: :resting },
+  ])
+}
+
+// Callers have stored these numbers, so a change to the layout would break their controllers.
+test "the saved words keep their layout" {
+  expect compile().start().0.save() == (0b10111, 0b10_1_010_1)
+}
+
+test "a controller that's saved between two timeouts of one tick still gets the second" {
+  chart = compile()
+  var controller = chart.start().0, ticks: Ticks = 2
+  _ = chart.next_timeout(edit controller, edit ticks, Conditions.of([]))
+
+  var restored = compile().restore(controller.save())
+  expect chart.ticks_left(restored, :defrosting) == 5 and chart.ticks_until_timeout(restored) == 0
+  step = try chart.next_timeout(edit restored, edit ticks, Conditions.of([]))
+  expect actions(step) == "-resting +resting"
+}
+
+fn restores(chart: Chart<Mode, Event>, active: Int, timers: Int) -> Bool {
+  _ = chart.restore((u64(active), u64(timers))) catch _ { return false }
+  true
+}
+
+test "only the words that obey the tree are restored" {
+  chart = compile()
+  expect List.filled_by(256, n => n).filter(n => restores(chart, n, 0)) == [0b10111, 0b11011]
+  expect chart.restore((u64.max_value(), 0)) fails :impossible_modes
+}
+
+test "a restored timer is stopped, or has from 0 ticks up to its own mode's length" {
+  chart = compile()
+  words = List.filled_by(512, n => n)
+  expect words.count(n => restores(chart, 0b10111, n)) == 4 * 4
+  expect words.count(n => restores(chart, 0b11011, n)) == 7 * 4
+  expect chart.restore((0b10111, 0b011_1)) fails :impossible_timers
+}
