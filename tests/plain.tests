@@ -1,0 +1,127 @@
+// A plain statechart that walks its tree, and keeps a Set of modes and a Map of timers. It shares
+// the package's description types, but none of its code.
+import modes { Action, Transition, Tree, Trigger }
+import ./helpers { Numbered }
+
+pub type Mode = Numbered<64>
+pub type Event = go | stop | reset
+pub type Condition = cold | night
+pub type Row = Transition<Mode, Event, Condition>
+
+pub data Plain {
+  tree: Tree<Mode>,
+  rows: List<Row>,
+  active: Set<Mode> = Set(),
+  timers: Map<Mode, Int> = Map(),
+}
+
+// The modes that a transition leaves and enters.
+data Move { exits: List<Mode> = [], entries: List<Mode> = [] }
+
+pub fn Plain.start(edit self) -> List<Action<Mode>> {
+  @perform(Move { entries: entering(@tree, @tree.mode) })
+}
+
+pub fn Plain.send(edit self, event: Event, facts: [Condition]) -> List<Action<Mode>> {
+  @follow(@choose(@tree, event, facts))
+}
+
+// Returns the actions of each timeout.
+pub fn Plain.tick(edit self, facts: [Condition]) -> List<List<Action<Mode>>> {
+  for _, edit left in @timers { left -= 1 }
+
+  var steps = List<List<Action<Mode>>>()
+  if not @timers.any((_, left) => left == 0) { return steps }
+  for mode in inner_first(@tree) {
+    if @timers.get(mode) != 0 { continue }
+    _ = @timers.swap_remove(mode)
+    steps.push(@follow(@first_enabled(mode, :timeout, facts)))
+  }
+
+  steps
+}
+
+// A group only gets an event that nothing inside it wants.
+fn Plain.choose(self, tree: Tree<Mode>, event: Event, facts: [Condition]) -> List<Row> {
+  if not @active.has(tree.mode) { return [] }
+  inner = tree.children.flat_map(child => @choose(child, event, facts))
+  if inner.is_empty() { @first_enabled(tree.mode, :event(event), facts) } else { inner }
+}
+
+fn Plain.first_enabled(self, mode: Mode, trigger: Trigger<Event>, facts: [Condition]) -> List<Row> {
+  @rows.filter(row => row.from == mode and row.on == trigger and @passes(row, facts)).first_items(1)
+}
+
+fn Plain.passes(self, row: Row, facts: [Condition]) -> Bool {
+  row.when.all(guard => match guard {
+    :holds(condition) => facts.has(condition)
+    :unless(condition) => not facts.has(condition)
+    :active(mode) => @active.has(mode)
+    :inactive(mode) => not @active.has(mode)
+  })
+}
+
+fn Plain.follow(edit self, rows: [Row]) -> List<Action<Mode>> {
+  var whole = Move {}
+  for row in rows {
+    move = @plan(@tree, row)
+    if move.exits.any(mode => whole.exits.has(mode)) { continue }
+    whole.exits += move.exits
+    whole.entries += move.entries
+  }
+
+  @perform(whole)
+}
+
+// Goes down toward the target, to where the source is no longer on the way and there's a choice.
+fn Plain.plan(self, tree: Tree<Mode>, row: Row) -> Move {
+  leaving = outer_first(tree).filter(mode => @active.has(mode))
+  next = tree.children.first_where(child => holds(child, row.to))
+    else return Move { exits: leaving, entries: entering(tree, row.to) }
+
+  if tree.kind == :parallel or holds(next, row.from) { return @plan(next, row) }
+  Move { exits: leaving[1..], entries: entering(next, row.to) }
+}
+
+fn Plain.perform(edit self, move: Move) -> List<Action<Mode>> {
+  var actions = List<Action<Mode>>()
+  for mode in reverse outer_first(@tree) {
+    if not move.exits.has(mode) { continue }
+    _ = @active.swap_remove(mode)
+    _ = @timers.swap_remove(mode)
+    actions.push(:exit(mode))
+  }
+
+  for (mode, timer) in timer_lengths(@tree) {
+    if not move.entries.has(mode) { continue }
+    @active.add(mode)
+    if timer is some(length) { @timers[mode] = length }
+    actions.push(:enter(mode))
+  }
+
+  actions
+}
+
+fn entering(tree: Tree<Mode>, target: Mode) -> List<Mode> {
+  [tree.mode] + match tree.kind {
+    :parallel => tree.children.flat_map(part => entering(part, target))
+    :alternatives => entering(
+      tree.children.first_where(child => holds(child, target)) else tree.children[0],
+      target,
+    )
+  }
+}
+
+pub fn holds(tree: Tree<Mode>, mode: Mode) -> Bool {
+  tree.mode == mode or tree.children.any(child => holds(child, mode))
+}
+
+pub fn outer_first(tree: Tree<Mode>) -> List<Mode> {
+  [tree.mode] + tree.children.flat_map(outer_first)
+}
+
+fn inner_first(tree: Tree<Mode>) -> List<Mode> { tree.children.flat_map(inner_first) + [tree.mode] }
+
+fn timer_lengths(tree: Tree<Mode>) -> List<(Mode, Int?)> {
+  [(tree.mode, tree.timer.map(length => Int(length)))] + tree.children.flat_map(timer_lengths)
+}
