@@ -104,6 +104,8 @@ fn Chart.compile_guards(self, when: [Guard<Mode, Condition>]) -> Guards fails Ch
 
 // Returns a controller in its first modes, and the step that enters them.
 pub fn Chart.start(self) -> (Controller<Mode>, Step<Mode>) {
+  claim never allocates
+
   state = @machine.start()
   (Controller { state }, step.of(Change { exits: 0, entries: state.active }, @numbering.modes))
 }
@@ -116,6 +118,8 @@ pub fn Chart.send(
   conditions: Conditions<Condition>,
 ) -> Step<Mode> {
   from self
+  claim never allocates
+  claim terminates
 
   step.of(@machine.send(edit controller.state, event.position(), conditions.word), @numbering.modes)
 }
@@ -143,6 +147,8 @@ pub fn Chart.next_timeout(
   conditions: Conditions<Condition>,
 ) -> Step<Mode>? {
   from self
+  claim never allocates
+  claim terminates
 
   change = try @machine.next_timeout(edit controller.state, edit ticks, conditions.word)
   step.of(change, @numbering.modes)
@@ -179,6 +185,9 @@ RestoreError is Shown {
 // Brings back a saved controller, with no actions. The chart needs the same tree and timer lengths
 // as when it was saved, but its transitions may differ.
 pub fn Chart.restore(self, saved: (u64, u64)) -> Controller<Mode> fails RestoreError {
+  claim never allocates
+  claim if succeeds { result.save() == saved }
+
   (active, timers) = saved
   if not @machine.hierarchy.is_configuration(active) { fail :impossible_modes }
   if not @machine.timers.allow(timers, active) { fail :impossible_timers }

@@ -10,6 +10,7 @@ pub fn has(word: u64, at: Bit) -> Bool { (word & bit(at)) != 0 }
 
 pub fn lowest(word: u64) -> Bit {
   require word != 0
+  claim has(word, result) by bits
 
   word.trailing_zeros()
 }

@@ -78,9 +78,12 @@ pub fn Hierarchy.replaced(self, source: Bit, target: Bit) -> u64? {
 // The first of `modes` that has none of the others inside it.
 pub fn Hierarchy.first_innermost(self, modes: u64) -> Bit {
   require modes != 0
+  claim has(modes, result)
 
   var inner = modes
   loop {
+    invariant inner != 0 and (inner & ~modes) == 0
+
     mode = lowest(inner)
     inner &= (inner - 1) & @nodes[mode].descendants
     if inner == 0 { return mode }

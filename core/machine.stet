@@ -121,6 +121,8 @@ inline fn Machine.step(
   before = state.active
   var waiting = offered & handlers.sources, replaced: u64 = 0
   while waiting != 0 {
+    decreases waiting
+
     source = @hierarchy.first_innermost(waiting)
     waiting &= ~bit(source)
     rules = handlers.by_source[source]
