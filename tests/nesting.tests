@@ -1,4 +1,4 @@
-import modes { Chart, Tree, all_of, leaf, one_of }
+import modes { Chart, ChartError, Tree, all_of, leaf, one_of }
 import ./helpers { Numbered }
 
 type Mode = pump | off | on | cycle | heating | defrosting | fan | slow | fast
@@ -43,4 +43,8 @@ test "64 modes fit, and 65 don't" {
   chart = Chart<Level, Event>.compile(nest(64), [])
   expect chart.is_active(chart.start().0, Level { number: 0 })
   expect Chart<Level, Event>.compile(nest(65), []) fails :too_many_modes
+}
+
+test "an error names the mode at fault" {
+  expect "{ChartError<Mode>.repeated_mode(:slow)}" == "slow is in the tree twice"
 }

@@ -1,4 +1,4 @@
-import modes { Chart, Conditions, Ticks, Transition, Tree, all_of, leaf, one_of }
+import modes { Chart, Conditions, RestoreError, Ticks, Transition, Tree, all_of, leaf, one_of }
 import ./helpers { actions }
 
 type Mode = on | cycle | heating | defrosting | resting
@@ -50,4 +50,9 @@ test "a restored timer is stopped, or has from 0 ticks up to its own mode's leng
   expect words.count(n => restores(chart, 0b10111, n)) == 4 * 4
   expect words.count(n => restores(chart, 0b11011, n)) == 7 * 4
   expect chart.restore((0b10111, 0b011_1)) fails :impossible_timers
+}
+
+test "a refusal says which word was wrong" {
+  expect "{RestoreError.impossible_modes}" == "the saved modes don't fit this chart"
+  expect "{RestoreError.impossible_timers}" == "the saved timers don't fit the saved modes"
 }

@@ -1,5 +1,5 @@
 import modes { Chart, Conditions, Transition, Tree, all_of, leaf, one_of }
-import ./helpers { actions }
+import ./helpers { Numbered, actions }
 
 type Mode = pump | on | cycle | heating | defrosting | fan | slow | fast | off | fault | unused
 type Event = go | stop
@@ -92,4 +92,18 @@ test "a transition can't go from one parallel part to another" {
 test "a transition can only name modes that are in the tree" {
   expect step([(:unused, :off)]) fails :unknown_mode(:unused)
   expect step([(:off, :unused)]) fails :unknown_mode(:unused)
+}
+
+test "a chart may have thousands of events" {
+  rows = List.filled_by(2000, number => Transition<Mode, Numbered<2001>> {
+    from: :pump,
+    on: :event(Numbered { number }),
+    to: :pump,
+  })
+
+  chart = Chart<Mode, Numbered<2001>>.compile(leaf(:pump), rows)
+  var controller = chart.start().0
+  number = each(0, 1999, 2000)
+  expect chart.send(edit controller, Numbered { number }, Conditions.of([])).is_empty()
+    == (number == 2000)
 }
