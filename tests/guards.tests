@@ -77,3 +77,22 @@ test "64 conditions fit, and 65 don't" {
   expect actions(chart.send(edit controller, :go, Conditions.of([last]))) == "-pump +pump"
   expect Chart<Mode, Event, Numbered<65>>.compile(leaf(:pump), []) fails :too_many_conditions
 }
+
+test "a guard on any of 64 conditions reads that one and no other" {
+  all = List.filled_by(64, number => Numbered<64> { number })
+  (tested, is_wanted) = (all[each(0..64)], each(false, true))
+  chart = Chart<Mode, Event, Numbered<64>>.compile(leaf(:pump), [
+    Transition<Mode, Event, Numbered<64>> {
+      from: :pump,
+      on: :event(:go),
+      to: :pump,
+      when: [if is_wanted { :holds(tested) } else { :unless(tested) }],
+    },
+  ])
+
+  var controller = chart.start().0
+  for true_one in all {
+    has_moved = not chart.send(edit controller, :go, Conditions.of([true_one])).is_empty()
+    expect has_moved == ((true_one == tested) == is_wanted)
+  }
+}

@@ -5,7 +5,7 @@ import ./helpers { Numbered }
 
 pub type Mode = Numbered<64>
 pub type Event = go | stop | reset
-pub type Condition = cold | night
+pub type Condition = Numbered<64>
 pub type Row = Transition<Mode, Event, Condition>
 
 pub data Plain {
@@ -39,6 +39,17 @@ pub fn Plain.tick(edit self, facts: [Condition]) -> List<List<Action<Mode>>> {
   }
 
   steps
+}
+
+// Skips to the next timeout, if it comes within `ticks`, and returns its actions.
+pub fn Plain.next_timeout(edit self, edit ticks: Int, facts: [Condition]) -> List<Action<Mode>>? {
+  passed = min(ticks, @timers.values().min() else ticks)
+  ticks -= passed
+  for _, edit left in @timers { left -= passed }
+
+  mode = try inner_first(@tree).first_where(each => @timers.get(each) == 0)
+  _ = @timers.swap_remove(mode)
+  @follow(@first_enabled(mode, :timeout, facts))
 }
 
 // A group only gets an event that nothing inside it wants.

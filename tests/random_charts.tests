@@ -1,7 +1,9 @@
 // Runs random charts of up to 64 modes, against the plain version and against the rules themselves.
-import modes { Action, Chart, Conditions, Guard, Step, Tree, leaf }
+import modes { Action, Chart, Conditions, Controller, Guard, Step, Ticks, Tree, leaf }
 import random { Rng }
 import ./plain { Condition, Event, Mode, Plain, Row, holds, outer_first }
+
+const all_conditions: List<Condition> = List.filled_by(64, number => Condition { number })
 
 // Timers are short, so that they often run out together, and few enough to fit side by side.
 fn random_tree(edit rng: Rng, names: [Mode], timed: [Mode]) -> Tree<Mode> {
@@ -22,12 +24,14 @@ fn pick<T: Copy>(edit rng: Rng, items: [T]) -> T { items[rng.below(items.size)] 
 
 fn random_guard(edit rng: Rng, names: [Mode]) -> Guard<Mode, Condition> {
   match rng.below(4) {
-    0 => :holds(pick(edit rng, Condition.all))
-    1 => :unless(pick(edit rng, Condition.all))
+    0 => :holds(pick(edit rng, all_conditions))
+    1 => :unless(pick(edit rng, all_conditions))
     2 => :active(pick(edit rng, names))
     else => :inactive(pick(edit rng, names))
   }
 }
+
+fn random_facts(edit rng: Rng) -> List<Condition> { rng.sample(all_conditions, rng.below(65)) }
 
 fn crosses_parts(tree: Tree<Mode>, row: Row) -> Bool {
   if tree.mode == row.from or tree.mode == row.to { return false }
@@ -65,7 +69,7 @@ test "a controller that's saved and restored at every turn agrees with the plain
   expect chart.start().1.list() == plain.start()
 
   for _ in 0..30 {
-    facts = rng.sample(Condition.all, rng.below(3))
+    facts = random_facts(edit rng)
     if rng.below(2) == 0 {
       event = pick(edit rng, Event.all)
       expect chart.send(edit controller, event, Conditions.of(facts)).list()
@@ -79,11 +83,64 @@ test "a controller that's saved and restored at every turn agrees with the plain
     }
 
     controller = chart.restore(controller.save())
-    expect chart.ticks_until_timeout(controller) == plain.timers.values().min()
-    for mode in outer_first(tree) {
-      expect chart.is_active(controller, mode) == plain.active.has(mode)
-      expect chart.ticks_left(controller, mode) == plain.timers.get(mode)
+    expect_agreement(chart, controller, plain)
+  }
+}
+
+fn expect_agreement(
+  chart: Chart<Mode, Event, Condition>,
+  controller: Controller<Mode>,
+  plain: Plain,
+) {
+  expect chart.ticks_until_timeout(controller) == plain.timers.values().min()
+  for mode in outer_first(plain.tree) {
+    expect chart.is_active(controller, mode) == plain.active.has(mode)
+    expect chart.ticks_left(controller, mode) == plain.timers.get(mode)
+  }
+}
+
+// Gives some of the timers one length, so that even long ones can run out together.
+fn set_some_timers(edit rng: Rng, edit tree: Tree<Mode>, length: Int) {
+  if tree.timer is not none and rng.below(4) == 0 { tree.timer = length }
+  for edit child in tree.children { set_some_timers(edit rng, edit child, length) }
+}
+
+// Tries timers of up to 63 bits, and keeps those that the word has room for.
+fn lengthen_timers(edit rng: Rng, edit tree: Tree<Mode>) {
+  for _ in 0..8 {
+    var longer = copy tree
+    length = max(1, Int(rng.next() >> (1 + rng.below(63))))
+    set_some_timers(edit rng, edit longer, length)
+    _ = Chart<Mode, Event, Condition>.compile(longer, []) catch :timers_too_wide(_) { continue }
+    tree = longer
+  }
+}
+
+test "events between timeouts agree with the plain version, with timers of any length" (seed: u32) {
+  var rng = random.new(seed)
+  var (tree, rows) = random_description(edit rng)
+  if rng.below(2) == 0 { lengthen_timers(edit rng, edit tree) }
+  chart = Chart<Mode, Event, Condition>.compile(tree, rows)
+  var plain = Plain { tree, rows }, controller = chart.start().0
+  _ = plain.start()
+
+  for _ in 0..40 {
+    facts = random_facts(edit rng)
+    if rng.below(2) == 0 {
+      event = pick(edit rng, Event.all)
+      expect chart.send(edit controller, event, Conditions.of(facts)).list()
+        == plain.send(event, facts)
+    } else {
+      soonest = plain.timers.values().min() else 0
+      var ticks: Ticks = pick(edit rng, [0, 1, max(soonest - 1, 0), soonest, Int.max_value()])
+      var plain_ticks: Int = ticks
+      step = chart.next_timeout(edit controller, edit ticks, Conditions.of(facts))
+      expect step.map(each => each.list()) == plain.next_timeout(edit plain_ticks, facts)
+      expect ticks == plain_ticks
     }
+
+    controller = chart.restore(controller.save())
+    expect_agreement(chart, controller, plain)
   }
 }
 
@@ -138,7 +195,7 @@ test "equipment that follows the actions has exactly one of each active group's 
   perform(edit on, tree, chart.start().1)
 
   for _ in 0..20 {
-    facts = Conditions.of(rng.sample(Condition.all, rng.below(3)))
+    facts = Conditions.of(random_facts(edit rng))
     perform(edit on, tree, chart.send(edit controller, pick(edit rng, Event.all), facts))
     chart.advance(edit controller, rng.below(3), facts, step => perform(edit on, tree, step))
     expect on.has(tree.mode) and obeys(tree, on)

@@ -40,6 +40,11 @@ fn Pump.send(edit self, event: Event) -> Text {
   actions(@chart.send(edit @controller, event, Conditions.of([])))
 }
 
+fn Pump.next_timeout(edit self, ticks: Ticks) -> Text? {
+  var left: Ticks = ticks
+  actions(try @chart.next_timeout(edit @controller, edit left, Conditions.of([])))
+}
+
 fn timeout(from: Mode, to: Mode) -> Row { Row { from, on: :timeout, to } }
 
 test "a timer runs out on its last tick, and not before" {
@@ -99,6 +104,28 @@ test "next_timeout stops at each timeout, and leaves the rest of the time" {
   expect actions(step) == "-resting +running" and ticks == 15
   expect pump.chart.next_timeout(edit pump.controller, edit ticks, Conditions.of([])) is none
   expect ticks == 0
+}
+
+// `heating` and `on` have run out together, and only the first timeout has been delivered.
+fn between_two_timeouts(row: Row) -> Pump {
+  var pump = Pump([timeout(:on, :off), timeout(:heating, :defrosting), row])
+  _ = pump.advance(99)
+  expect pump.next_timeout(1) == "-heating +defrosting"
+  pump
+}
+
+test "an event between two timeouts of one tick doesn't lose the second, even if it's ignored" {
+  var pump = between_two_timeouts(Row { from: :resting, on: :event(:go), to: :running })
+  _ = pump.send(each(Event.all))
+  expect pump.chart.ticks_left(pump.controller, :on) == 0
+  expect pump.next_timeout(0) is some(step) and step.ends_with("-on +off")
+}
+
+test "an event between two timeouts of one tick cancels the second by leaving its mode" {
+  var pump = between_two_timeouts(Row { from: :on, on: :event(:go), to: :on })
+  _ = pump.send(:go)
+  expect pump.next_timeout(0) is none
+  expect pump.chart.ticks_left(pump.controller, :on) == 100
 }
 
 test "a timeout needs a timer" {
