@@ -56,7 +56,8 @@ demo/main.stet is a fuller heat pump: `stet build demo/main.stet -o tmp/demo && 
 |-|-|
 | `leaf`, `one_of`, `all_of` | Describe a mode, a group of alternatives that starts in its first, and a group of parallel parts. Each may have a `timer`. |
 | `Chart.compile(tree, transitions)` | Compiles a description, or fails with a `ChartError`. Controllers can share a chart. |
-| `chart.start()` | Returns a controller, and the step that enters its first modes. Use it only with that chart. |
+| `chart.start()` | Returns a controller, and the step that enters its first modes. |
+| `chart.can_run(controller)` | Says whether the controller came from a chart with this tree and these timer lengths. The calls below panic on one that didn't. |
 | `chart.send(…)` | Delivers an event, and returns its step. |
 | `chart.advance(…)` | Lets ticks pass, and hands you each timeout's step. You choose how long a tick is. |
 | `chart.next_timeout(…)` | The same, a timeout at a time, for actions that may fail or send events. |

@@ -57,10 +57,12 @@ pub fn all_of<Mode: Enum>(
 pub type Chart<Mode: Enum, Event: Enum, Condition: Enum = Nothing> {
   numbering: Numbering<Mode>,
   machine: Machine,
+  fingerprint: u64,
 }
 
-// One running machine. Use it only with the chart that it came from.
-pub type Controller<Mode: Enum> { state: State }
+// One running machine. Its two words only make sense for one tree, so it carries that tree's
+// fingerprint, and a chart with another panics instead of misreading them.
+pub type Controller<Mode: Enum> { state: State, fingerprint: u64 }
 
 pub fn Chart.compile(
   tree: Tree<Mode>,
@@ -69,8 +71,9 @@ pub fn Chart.compile(
   if Condition.count() > word_size { fail :too_many_conditions }
 
   (numbering, nesting) = number(tree)
+  fingerprint = numbering.fingerprint(nesting)
   machine = Machine(nesting, Event.count()) catch wide { fail :timers_too_wide(wide.bits) }
-  var chart = Chart<Mode, Event, Condition> { numbering, machine }
+  var chart = Chart<Mode, Event, Condition> { numbering, machine, fingerprint }
   for transition in transitions { chart.add(transition) }
   chart
 }
@@ -107,7 +110,14 @@ pub fn Chart.start(self) -> (Controller<Mode>, Step<Mode>) {
   claim never allocates
 
   state = @machine.start()
-  (Controller { state }, step.of(Change { exits: 0, entries: state.active }, @numbering.modes))
+  change = Change { exits: 0, entries: state.active }
+  (Controller { state, fingerprint: @fingerprint }, step.of(change, @numbering.modes))
+}
+
+// Whether the controller came from this chart, or one with the same tree and timer lengths. Every
+// other call that takes a controller requires it.
+pub fn Chart.can_run(self, controller: Controller<Mode>) -> Bool {
+  controller.fingerprint == @fingerprint
 }
 
 // Takes the transitions that an event calls for. If there are none, the step is empty.
@@ -118,6 +128,7 @@ pub fn Chart.send(
   conditions: Conditions<Condition>,
 ) -> Step<Mode> {
   from self
+  require @can_run(controller)
   claim never allocates
   claim terminates
 
@@ -133,6 +144,8 @@ pub fn Chart.advance(
   conditions: Conditions<Condition>,
   perform: fn(Step<Mode>),
 ) {
+  require @can_run(controller)
+
   var left: Ticks = ticks
   while @next_timeout(edit controller, edit left, conditions) is some(next) { perform(next) }
 }
@@ -147,6 +160,7 @@ pub fn Chart.next_timeout(
   conditions: Conditions<Condition>,
 ) -> Step<Mode>? {
   from self
+  require @can_run(controller)
   claim never allocates
   claim terminates
 
@@ -156,15 +170,21 @@ pub fn Chart.next_timeout(
 
 // How long the caller may sleep if no event comes. Returns none if no timer is running.
 pub fn Chart.ticks_until_timeout(self, controller: Controller<Mode>) -> Ticks? {
+  require @can_run(controller)
+
   @machine.ticks_until_timeout(controller.state)
 }
 
 pub fn Chart.is_active(self, controller: Controller<Mode>, mode: Mode) -> Bool {
+  require @can_run(controller)
+
   @numbering.find(mode) is some(at) and bits.has(controller.state.active, at)
 }
 
 // Returns none unless the mode's timer is running.
 pub fn Chart.ticks_left(self, controller: Controller<Mode>, mode: Mode) -> Ticks? {
+  require @can_run(controller)
+
   @machine.ticks_left(controller.state, try @numbering.find(mode))
 }
 
@@ -191,5 +211,5 @@ pub fn Chart.restore(self, saved: (u64, u64)) -> Controller<Mode> fails RestoreE
   (active, timers) = saved
   if not @machine.hierarchy.is_configuration(active) { fail :impossible_modes }
   if not @machine.timers.allow(timers, active) { fail :impossible_timers }
-  Controller { state: State { active, timers } }
+  Controller { state: State { active, timers }, fingerprint: @fingerprint }
 }

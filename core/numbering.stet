@@ -1,4 +1,5 @@
 // Translates between a caller's modes and the bits that stand for them.
+import xxh
 import ./bits { Bit }
 import ./description { ChartError, Tree }
 import ./enum { Enum }
@@ -31,4 +32,17 @@ pub fn Numbering.find(self, mode: Mode) -> Bit? { @bit_by_position[mode.position
 
 pub fn Numbering.bit_of(self, mode: Mode) -> Bit fails ChartError<Mode> {
   @find(mode) else fail :unknown_mode(mode)
+}
+
+// A hash of all that gives a controller's words their meaning.
+pub fn Numbering.fingerprint(self, hierarchy: Hierarchy) -> u64 {
+  var bytes = List<u8>()
+  for at, node in hierarchy.nodes {
+    bytes.put_le64(u64(@modes[at].position()))
+    bytes.put_le64(node.ancestors)
+    bytes.put_le64(u64(node.timer else 0))
+    bytes.push(u8(Int(node.kind)))
+  }
+
+  xxh.xxh64(bytes)
 }
