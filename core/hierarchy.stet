@@ -2,7 +2,9 @@
 //
 // A mode is a bit, and a configuration is a word with the bits of the active modes. Modes are
 // numbered in the order they're written, so a group's bit is below those of all that's inside it.
-import ./bits { Bit, bit, has, highest, lowest, word_size }
+part proofs/hierarchy
+
+import ./bits { Bit, bit, has, highest, lowest, overlap, word_size }
 
 // A mode with nothing inside it is a parallel group of no parts.
 pub type Kind = alternatives | parallel
@@ -14,12 +16,36 @@ pub type TimerLength = Int where it >= 1
 pub data Node {
   kind: Kind,
   timer: TimerLength?,
+  parent: Bit,  // The root is its own.
   ancestors: u64,
   children: u64 = 0,
   descendants: u64 = 0,
 }
 
 pub type Hierarchy { pub readonly nodes: List<Node> } where nodes.size <= word_size
+  claim every mode, node in @nodes { mode == root or node.parent < mode }
+  claim every mode, node in @nodes {
+    every outer in 0..64 {
+      if has_bit(node.ancestors, outer) { outer < mode }
+    }
+  }
+  claim every mode in 1..@nodes.size { inherits_ancestors(@nodes, mode) }
+  claim every group in 0..@nodes.size, mode in 0..64 {
+    has_bit(@nodes[group].children, mode)
+      == (root < mode < @nodes.size and @nodes[mode].parent == group)
+  }
+  claim every group in 0..@nodes.size, mode in 0..64 {
+    has_bit(@nodes[group].descendants, mode)
+      == (mode < @nodes.size and has_bit(@nodes[mode].ancestors, group))
+  }
+
+spec fn inherits_ancestors(nodes: [Node], mode: Int) -> Bool {
+  opaque
+
+  nodes.get(mode) is some(node)
+    and nodes.get(node.parent) is some(group)
+    and node.ancestors == group.ancestors | bit(node.parent)
+}
 
 pub const root = 0
 
@@ -27,6 +53,8 @@ pub fn Hierarchy.new() -> Hierarchy { Hierarchy { nodes: [] } }
 
 // Gives a mode the next bit, or returns none if the word is full. Only the root has no parent.
 pub fn Hierarchy.add(edit self, kind: Kind, timer: TimerLength?, parent: Bit?) -> Bit? {
+  require (parent is none) == @nodes.is_empty()
+
   mode = try Bit.of(@nodes.size)
   var ancestors: u64 = 0
   if parent is some(group) {
@@ -34,21 +62,94 @@ pub fn Hierarchy.add(edit self, kind: Kind, timer: TimerLength?, parent: Bit?) -
     @nodes[group].children |= bit(mode)
   }
 
+  spec before = @nodes
   for outer in 0..mode {
+    invariant @nodes.size == mode
+    invariant every at in 0..mode {
+      @nodes[at]
+        == if at < outer and has_bit(ancestors, at) {
+          Node { ..before[at], descendants: before[at].descendants | bit(mode) }
+        } else {
+          before[at]
+        }
+    }
+
     if has(ancestors, outer) { @nodes[outer].descendants |= bit(mode) }
   }
 
-  @nodes.push(Node { kind, timer, ancestors })
+  @nodes.push(Node { kind, timer, parent: parent else root, ancestors })
   mode
 }
 
 // A mode and all the groups around it.
 pub fn Hierarchy.lineage(self, mode: Bit) -> u64 { @nodes[mode].ancestors | bit(mode) }
 
+// Whether `mode` is `group`, or is anywhere inside it.
+pub inline spec fn Hierarchy.is_within(self, mode: Int, group: Int) -> Bool {
+  0 <= mode < @nodes.size and (mode == group or has_bit(@nodes[mode].ancestors, group))
+}
+
+// The root is active, and so is the group around each active mode. An active group has all of its
+// parts active, or exactly one of its alternatives.
+pub spec fn Hierarchy.is_obeyed_by(self, active: u64) -> Bool {
+  @has_none_too_many(active) and @has_none_missing(active, @nodes.size)
+}
+
+pub spec fn Hierarchy.has_none_too_many(self, active: u64) -> Bool {
+  has_bit(active, root)
+    and (every mode in 0..64 {
+      if has_bit(active, mode) { mode < @nodes.size }
+    })
+    and (every mode in 1..@nodes.size {
+      if has_bit(active, mode) { has_bit(active, @nodes[mode].parent) }
+    })
+    and (every one in 1..@nodes.size, other in 1..@nodes.size {
+      if @is_alternative(one)
+          and @nodes[one].parent == @nodes[other].parent
+          and has_bit(active, one)
+          and has_bit(active, other) {
+        one == other
+      }
+    })
+}
+
+// It only looks at the groups before `end`.
+pub spec fn Hierarchy.has_none_missing(self, active: u64, end: Int) -> Bool {
+  every group, node in @nodes {
+    if group < end and has_bit(active, group) {
+      match node.kind {
+        :alternatives => overlap(active, node.children)
+        :parallel => every part in 0..64 {
+          if has_bit(node.children, part) { has_bit(active, part) }
+        }
+      }
+    }
+  }
+}
+
+pub inline spec fn Hierarchy.is_alternative(self, mode: Int) -> Bool {
+  require root < mode < @nodes.size
+
+  @nodes[@nodes[mode].parent].kind == :alternatives
+}
+
 // The configuration that has `target`, and the first alternative wherever that leaves a choice.
 pub fn Hierarchy.configuration_with(self, target: Bit) -> u64 {
+  require target < @nodes.size
+  claim has_bit(result, target) and @is_obeyed_by(result)
+
   var active = @lineage(target)
+  proof lineage_is_a_path(self, target)
   for mode, node in @nodes {
+    invariant has_bit(active, target)
+    invariant @has_none_too_many(active)
+    invariant @has_none_missing(active, mode)
+    invariant every inner in 1..@nodes.size {
+      if has_bit(active, inner) and @nodes[inner].parent >= mode {
+        has_bit(@lineage(target), inner)
+      }
+    }
+
     if not has(active, mode) { continue }
     match node.kind {
       :parallel => active |= node.children
@@ -92,15 +193,42 @@ pub fn Hierarchy.first_innermost(self, modes: u64) -> Bit {
 
 // Whether a word from outside obeys the tree.
 pub fn Hierarchy.is_configuration(self, active: u64) -> Bool {
+  require @nodes.size > 0
+  claim result == @is_obeyed_by(active)
+
+  prove every mode in 1..@nodes.size { has_bit(@nodes[root].descendants, mode) } by {
+    root_holds(self, mode)
+  }
+
+  proof bits.same_bits(active & ~@nodes[root].descendants, bit(root))
   if (active & ~@nodes[root].descendants) != bit(root) { return false }
   for mode, node in @nodes {
-    if not node.allows(has(active, mode), active & node.children) { return false }
+    invariant every group in 0..mode { @nodes[group].allows(has_bit(active, group), active) }
+
+    if not node.allows(has(active, mode), active) { return false }
   }
 
   true
 }
 
-fn Node.allows(self, is_active: Bool, active_children: u64) -> Bool {
+fn Node.allows(self, is_active: Bool, active: u64) -> Bool {
+  claim result
+    == if is_active and @kind == :alternatives {
+      overlap(active, @children) and every one in 0..64, other in 0..64 {
+        if has_bit(active, one)
+            and has_bit(@children, one)
+            and has_bit(active, other)
+            and has_bit(@children, other) {
+          one == other
+        }
+      }
+    } else {
+      every child in 0..64 {
+        if has_bit(@children, child) { has_bit(active, child) == is_active }
+      }
+    }
+
+  active_children = active & @children
   if not is_active { return active_children == 0 }
   match @kind {
     :alternatives => active_children.is_power_of_two()
