@@ -160,19 +160,57 @@ pub fn Hierarchy.configuration_with(self, target: Bit) -> u64 {
   active
 }
 
+// A region is what a transition can replace without disturbing the rest of the tree.
+pub spec fn Hierarchy.is_region(self, modes: u64) -> Bool {
+  opaque
+
+  any scope in 0..@nodes.size { @is_region_of(scope, modes) }
+}
+
+// It has `scope` and all that's inside it, though a group of alternatives may itself be left out.
+spec fn Hierarchy.is_region_of(self, scope: Int, modes: u64) -> Bool {
+  0 <= scope < @nodes.size
+    and (has_bit(modes, scope) or @nodes[scope].kind == :alternatives)
+    and every mode in 0..64 {
+      mode == scope or has_bit(modes, mode) == @is_within(mode, scope)
+    }
+}
+
 // The modes that a transition replaces: it exits those that are active, and enters no others.
 // Returns none if it goes from one part of a parallel group to another.
 pub fn Hierarchy.replaced(self, source: Bit, target: Bit) -> u64? {
+  require source < @nodes.size, target < @nodes.size
+  claim if result is some(modes) { @is_region(modes) and has_bit(modes, target) }
+  claim if result is some(modes) {
+    every active: u64 {
+      if @is_obeyed_by(active) and has_bit(active, source) { overlap(active, modes) }
+    }
+  }
+
   path = @lineage(target)
   var scope = highest(path & @lineage(source))
   if scope != source and scope != target and @nodes[scope].kind == :parallel { return none }
 
   // The parts of a parallel group that don't hold the target are left alone.
+  prove every active: u64 {
+    if @is_obeyed_by(active) and has_bit(active, source) { has_bit(active, scope) }
+  } by {
+    groups_are_active(self, active, source)
+  }
+
   while scope != target {
+    invariant @is_within(target, scope)
+    invariant every active: u64 {
+      if @is_obeyed_by(active) and has_bit(active, source) { has_bit(active, scope) }
+    }
+
+    proof regions_of(self, scope)
+    proof children_are_inside(self, scope)
     if @nodes[scope].kind == :alternatives { return @nodes[scope].descendants }
     scope = lowest(path & @nodes[scope].children)
   }
 
+  proof regions_of(self, target)
   bit(target) | @nodes[target].descendants
 }
 

@@ -32,3 +32,82 @@ proof fn lineage_is_a_path(tree: Hierarchy, target: Bit) {
     }
   }
 }
+
+pub proof fn groups_are_active(tree: Hierarchy, active: u64, mode: Int) {
+  require tree.is_obeyed_by(active), has_bit(active, mode)
+  decreases mode
+  claim every group in 0..64 {
+    if tree.is_within(mode, group) { has_bit(active, group) }
+  }
+
+  if mode != root {
+    parent_is_next(tree, mode)
+    groups_are_active(tree, active, tree.nodes[mode].parent)
+  }
+}
+
+proof fn children_are_inside(tree: Hierarchy, group: Bit) {
+  require group < tree.nodes.size
+
+  spec node = tree.nodes[group]
+  claim every child in 0..64 {
+    if has_bit(node.children, child) { has_bit(node.descendants, child) }
+  } by {
+    parent_is_next(tree, child)
+  }
+}
+
+proof fn regions_of(tree: Hierarchy, scope: Bit) {
+  require scope < tree.nodes.size
+
+  spec node = tree.nodes[scope]
+  claim tree.is_region(bit(scope) | node.descendants)
+  claim if node.kind == :alternatives { tree.is_region(node.descendants) }
+
+  prove tree.is_region_of(scope, bit(scope) | node.descendants)
+  prove if node.kind == :alternatives { tree.is_region_of(scope, node.descendants) }
+}
+
+// A region that's active in two configurations can be copied from one to the other.
+pub proof fn replacing_obeys(tree: Hierarchy, region: u64, active: u64, wanted: u64) {
+  require tree.is_region(region)
+  require tree.is_obeyed_by(active), overlap(active, region)
+  require tree.is_obeyed_by(wanted), overlap(wanted, region)
+
+  spec after = (active & ~region) | (region & wanted)
+  claim tree.is_obeyed_by(after)
+
+  unfold tree.is_region(region)
+  prove every scope in 0..tree.nodes.size {
+    if tree.is_region_of(scope, region) { tree.is_obeyed_by(after) }
+  } by {
+    scope_is_active(tree, scope, region, active)
+    scope_is_active(tree, scope, region, wanted)
+    prove every mode in 1..tree.nodes.size {
+      mode == scope
+        or has_bit(region, mode)
+          == (tree.nodes[mode].parent == scope or has_bit(region, tree.nodes[mode].parent))
+    } by {
+      parent_is_next(tree, mode)
+    }
+
+    prove every mode in 0..64 {
+      has_bit(after, mode)
+        == if has_bit(region, mode) { has_bit(wanted, mode) } else { has_bit(active, mode) }
+    }
+
+    prove tree.has_none_too_many(after)
+    prove tree.has_none_missing(after, tree.nodes.size)
+  }
+}
+
+proof fn scope_is_active(tree: Hierarchy, scope: Int, region: u64, active: u64) {
+  require tree.is_region_of(scope, region), tree.is_obeyed_by(active), overlap(active, region)
+  claim has_bit(active, scope)
+
+  prove every mode in 0..64 {
+    if has_bit(active, mode) and has_bit(region, mode) { has_bit(active, scope) }
+  } by {
+    groups_are_active(tree, active, mode)
+  }
+}
