@@ -16,6 +16,7 @@ pub fn lowest(word: u64) -> Bit {
   require word != 0
   claim has_bit(word, result)
   claim every at in 0..result { not has_bit(word, at) }
+  claim word & (word - 1) == word & ~bit(result)
 
   word.trailing_zeros()
 }
