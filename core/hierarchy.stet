@@ -160,6 +160,23 @@ pub fn Hierarchy.configuration_with(self, target: Bit) -> u64 {
   active
 }
 
+// Rivals are in different alternatives of one group, so they're never active together.
+pub spec fn Hierarchy.are_rivals(self, one: Int, other: Int) -> Bool {
+  opaque
+
+  any left in 1..@nodes.size, right in 1..@nodes.size {
+    @are_alternatives(left, right) and @is_within(one, left) and @is_within(other, right)
+  }
+}
+
+pub spec fn Hierarchy.are_alternatives(self, one: Int, other: Int) -> Bool {
+  root < one < @nodes.size
+    and root < other < @nodes.size
+    and one != other
+    and @is_alternative(one)
+    and @nodes[one].parent == @nodes[other].parent
+}
+
 // A region is what a transition can replace without disturbing the rest of the tree.
 pub spec fn Hierarchy.is_region(self, modes: u64) -> Bool {
   opaque

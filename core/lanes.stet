@@ -100,6 +100,7 @@ pub fn width_for(ticks: u64) -> Int { ticks.bit_width() + 1 }
 
 pub fn Lanes.add(edit self, width: Int) -> Lane {
   require 2 <= width <= word_size - @tops.bit_width()
+  claim not (old self).has(result)
   claim @has(result) and result.top - result.bottom + 1 == width
   claim every other: Lane {
     if (old self).has(other) { @has(other) }

@@ -1,15 +1,43 @@
 // Gives each timed mode a lane. Modes that can't be active together share lanes, so the word only
 // has to hold the timers that can run at once.
-import ./bits { Bit, bit, has, highest, lowest, word_size }
+part proofs/timers
+
+import ./bits { Bit, bit, has, lowest, word_size }
 import ./hierarchy { Hierarchy, Ticks, root }
 import ./lanes { Lane, Lanes, width_for }
 
 data Timer { lane: Lane, length: u64 }
+  where length >= 1 and (length >> (lane.top - lane.bottom)) == 0
 
 pub type Timers {
   pub readonly lanes: Lanes,
   by_mode: List<Timer?>,
   sharers_by_top: [u64; word_size],
+} where by_mode.size <= word_size
+  claim every slot in @by_mode {
+    if slot is some(timer) { @lanes.has(timer.lane) }
+  }
+  claim every top in 0..64, mode in 0..64 {
+    has_bit(@sharers_by_top[top], mode)
+      == (mode < @by_mode.size and @by_mode[mode] is some(timer) and timer.lane.top == top)
+  }
+
+pub spec fn Timers.length(self, mode: Int) -> u64? {
+  if 0 <= mode < @by_mode.size and @by_mode[mode] is some(timer) { timer.length } else { none }
+}
+
+// Whether a bit is in a mode's lane.
+spec fn Timers.covers(self, mode: Int, at: Int) -> Bool {
+  0 <= mode < @by_mode.size and @by_mode[mode] is some(timer) and timer.lane.covers(at)
+}
+
+// Each mode has the timer that the tree gives it, and only rivals share a lane.
+pub spec fn Timers.suit(self, tree: Hierarchy) -> Bool {
+  @by_mode.size == tree.nodes.size
+    and (every mode, node in tree.nodes { (@length(mode) else 0) == (node.timer else 0) })
+    and every one in 0..64, other in 0..64, at in 0..64 {
+      if @covers(one, at) and @covers(other, at) { one == other or tree.are_rivals(one, other) }
+    }
 }
 
 pub data TooWide { bits: Int }
@@ -18,46 +46,97 @@ pub data TooWide { bits: Int }
 data Share { width: Int, modes: u64 }
 
 pub fn Timers.new(hierarchy: Hierarchy) -> Timers fails TooWide {
+  claim if succeeds { result.suit(hierarchy) }
+
   shares = share_lanes(hierarchy)
   bits = shares.sum(share => share.width)
   if bits > word_size { fail TooWide { bits } }
 
-  var timers = Timers {
-    lanes: Lanes(),
-    by_mode: List.filled(hierarchy.nodes.size, none),
-    sharers_by_top: [0; word_size],
+  var lanes = Lanes(), placed = List<Lane>()
+  for done, share in shares {
+    invariant placed.size == done and every lane in placed { lanes.has(lane) }
+    invariant every later in 0..done, earlier in 0..later { placed[earlier] != placed[later] }
+
+    placed.push(lanes.add(share.width))
   }
 
-  for share in shares {
-    lane = timers.lanes.add(share.width)
-    timers.sharers_by_top[lane.top] = share.modes
-    for mode, node in hierarchy.nodes {
-      if has(share.modes, mode) and node.timer is some(length) {
-        timers.by_mode[mode] = Timer { lane, length: u64(length) }
+  var by_mode = List<Timer?>.filled(hierarchy.nodes.size, none)
+  var sharers_by_top: [u64; word_size] = [0; word_size]
+  for mode, node in hierarchy.nodes {
+    invariant by_mode.size == hierarchy.nodes.size
+    invariant every each, slot in by_mode {
+      (slot?.length else 0) == if each < mode { hierarchy.nodes[each].timer else 0 } else { 0 }
+    }
+
+    invariant every each, slot in by_mode {
+      if slot is some(timer) {
+        any place, share in shares { has_bit(share.modes, each) and timer.lane == placed[place] }
       }
     }
+
+    invariant every top in 0..64, each in 0..64 {
+      has_bit(sharers_by_top[top], each)
+        == (each < mode and by_mode[each] is some(timer) and timer.lane.top == top)
+    }
+
+    length = node.timer else continue
+    at = shares.find_where(share => has(share.modes, mode)) else panic("every timer has a share")
+    by_mode[mode] = Timer { lane: placed[at], length: u64(length) }
+    sharers_by_top[placed[at].top] |= bit(mode)
   }
 
-  timers
+  Timers { lanes, by_mode, sharers_by_top }
 }
 
 // Works out the lanes that each mode needs, from the leaves up, and returns the root's.
 // Saved controllers depend on the order of the result.
 fn share_lanes(hierarchy: Hierarchy) -> List<Share> {
+  claim every share in result { all_rivals(hierarchy, share.modes) }
+
   var needs = List.filled(hierarchy.nodes.size, List<Share>())
   for mode, node in reverse hierarchy.nodes {
+    invariant needs.size == hierarchy.nodes.size
+    invariant every group in 0..needs.size {
+      every share in needs[group] { all_rivals(hierarchy, share.modes) }
+    }
+
+    invariant every group in 0..mode {
+      every share in needs[group] { in_children_from(hierarchy, share.modes, group, mode) }
+    }
+
+    proof {
+      prove every share in needs[mode] { all_within(hierarchy, share.modes, mode) } by {
+        children_are_within(hierarchy, share.modes, mode)
+      }
+
+      passing_up(hierarchy, mode)
+    }
+
     if node.timer is some(length) {
       needs[mode].push(Share { width: width_for(u64(length)), modes: bit(mode) })
     }
 
     needs[mode].sort_by(share => -share.width)
+    prove every share in needs[mode] {
+      all_rivals(hierarchy, share.modes) and all_within(hierarchy, share.modes, mode)
+    }
+
     if mode == root { break }
 
     shares = replace(edit needs[mode], [])
-    parent = highest(node.ancestors)
+    parent = node.parent
     match hierarchy.nodes[parent].kind {
       :parallel => needs[parent].append(shares)
-      :alternatives => overlay(edit needs[parent], shares)
+      :alternatives => {
+        prove every theirs in needs[parent], ours in shares {
+          all_rivals(hierarchy, theirs.modes | ours.modes)
+            and in_children_from(hierarchy, theirs.modes | ours.modes, parent, mode)
+        } by {
+          alternatives_can_share(hierarchy, mode, theirs.modes, ours.modes)
+        }
+
+        overlay(edit needs[parent], shares)
+      }
     }
   }
 
@@ -66,7 +145,17 @@ fn share_lanes(hierarchy: Hierarchy) -> List<Share> {
 
 // Both lists have their widest lanes first, which wastes the fewest bits.
 fn overlay(edit shares: List<Share>, others: [Share]) {
+  claim shares.size == max(old shares.size, others.size)
+  claim every at, share in shares {
+    share.modes == modes_at(old shares, at) | modes_at(others, at)
+  }
+
   for at, other in others {
+    invariant shares.size == max(old shares.size, at)
+    invariant every place, share in shares {
+      share.modes == modes_at(old shares, place) | modes_at(others[..at], place)
+    }
+
     if at < shares.size {
       shares[at].width = max(shares[at].width, other.width)
       shares[at].modes |= other.modes

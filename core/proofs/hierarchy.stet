@@ -10,7 +10,7 @@ proof fn root_holds(tree: Hierarchy, mode: Int) {
   if tree.nodes[mode].parent != root { root_holds(tree, tree.nodes[mode].parent) }
 }
 
-proof fn parent_is_next(tree: Hierarchy, mode: Int) {
+pub proof fn parent_is_next(tree: Hierarchy, mode: Int) {
   require root < mode < tree.nodes.size
   claim every group in 0..64 {
     has_bit(tree.nodes[mode].ancestors, group) == tree.is_within(tree.nodes[mode].parent, group)
@@ -109,5 +109,58 @@ proof fn scope_is_active(tree: Hierarchy, scope: Int, region: u64, active: u64) 
     if has_bit(active, mode) and has_bit(region, mode) { has_bit(active, scope) }
   } by {
     groups_are_active(tree, active, mode)
+  }
+}
+
+// The groups around a mode are inside one another, in the order of their bits.
+pub proof fn ancestors_nest(tree: Hierarchy, mode: Int, group: Int) {
+  require tree.is_within(mode, group)
+  decreases mode
+  claim every outer in 0..64 {
+    has_bit(tree.nodes[group].ancestors, outer)
+      == (outer < group and has_bit(tree.nodes[mode].ancestors, outer))
+  }
+
+  if mode != group {
+    parent_is_next(tree, mode)
+    ancestors_nest(tree, tree.nodes[mode].parent, group)
+  }
+}
+
+pub proof fn rival_is_inactive(tree: Hierarchy, active: u64, mode: Int, rival: Int) {
+  require tree.is_obeyed_by(active), has_bit(active, mode), tree.are_rivals(mode, rival)
+  claim not has_bit(active, rival)
+
+  unfold tree.are_rivals(mode, rival)
+  groups_are_active(tree, active, mode)
+  if has_bit(active, rival) { groups_are_active(tree, active, rival) }
+}
+
+// So clearing the lanes of a region can't cancel a timer outside it.
+pub proof fn rival_is_in_region(tree: Hierarchy, region: u64, active: u64, mode: Int, rival: Int) {
+  require tree.is_region(region), tree.is_obeyed_by(active), overlap(active, region)
+  require has_bit(active, mode), has_bit(region, rival), tree.are_rivals(mode, rival)
+  claim has_bit(region, mode)
+
+  unfold tree.is_region(region)
+  unfold tree.are_rivals(mode, rival)
+  prove every scope in 0..tree.nodes.size, left in 1..tree.nodes.size, right in 1..tree.nodes.size {
+    if tree.is_region_of(scope, region)
+        and tree.are_alternatives(left, right)
+        and tree.is_within(mode, left)
+        and tree.is_within(rival, right) {
+      has_bit(region, mode)
+    }
+  } by {
+    scope_is_active(tree, scope, region, active)
+    groups_are_active(tree, active, scope)
+    groups_are_active(tree, active, mode)
+    prove not has_bit(active, right)
+    ancestors_nest(tree, rival, scope)
+    ancestors_nest(tree, rival, right)
+    prove has_bit(tree.nodes[right].ancestors, scope)
+    parent_is_next(tree, right)
+    parent_is_next(tree, left)
+    ancestors_nest(tree, mode, left)
   }
 }

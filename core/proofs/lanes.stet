@@ -74,6 +74,7 @@ proof fn adding_packs(lanes: Lanes, lane: Lane) {
 
   spec flags = lanes.flags | bit(lane.bottom)
   spec tops = lanes.tops | bit(lane.top)
+  claim not lanes.has(lane)
   claim are_packed(flags, tops, lanes.below_tops | (bit(lane.top) - bit(lane.bottom)))
   claim every each: Lane {
     if each == lane or lanes.has(each) {
@@ -83,6 +84,11 @@ proof fn adding_packs(lanes: Lanes, lane: Lane) {
 
   unfold are_packed(lanes.flags, lanes.tops, lanes.below_tops)
   prove lanes.tops | lanes.below_tops == bit(lane.bottom) - 1 by { cases lane.bottom }
+  if lanes.has(lane) {
+    lane_bits(lanes, lane)
+    prove has_bit(lanes.tops, lane.top)
+  }
+
   next_bits_pack(lanes.flags, lanes.tops, lanes.below_tops, bit(lane.bottom), bit(lane.top))
   prove every at in 0..64 {
     if has_bit(lanes.tops, at) { at < lane.bottom }
