@@ -11,6 +11,7 @@ import ./core/hierarchy
 import ./core/machine { Change, Guards, Machine, State }
 import ./core/numbering { Numbering, number }
 import ./core/step
+import ./core/timers { active_modes_are_apart }
 
 pub type Kind = hierarchy.Kind
 pub type Ticks = hierarchy.Ticks
@@ -206,10 +207,15 @@ RestoreError is Shown {
 // as when it was saved, but its transitions may differ.
 pub fn Chart.restore(self, saved: (u64, u64)) -> Controller<Mode> fails RestoreError {
   claim never allocates
-  claim if succeeds { result.save() == saved }
+  claim if succeeds { result.save() == saved and @can_run(result) }
+
+  // It accepts all the words that obey the chart's rules, and no others.
+  claim succeeds == @machine.is_valid(State { active: saved.0, timers: saved.1 })
+  claim (fails :impossible_modes) == not @machine.hierarchy.is_obeyed_by(saved.0)
 
   (active, timers) = saved
   if not @machine.hierarchy.is_configuration(active) { fail :impossible_modes }
+  proof active_modes_are_apart(@machine.timers, @machine.hierarchy, active, active)
   if not @machine.timers.allow(timers, active) { fail :impossible_timers }
   Controller { state: State { active, timers }, fingerprint: @fingerprint }
 }

@@ -1,7 +1,7 @@
 // Runs a chart. Modes are bits here, events are numbers and transitions are masks.
 import ./bits { Bit, bit, has }
 import ./hierarchy { Hierarchy, Ticks, root }
-import ./timers { Timers, TooWide }
+import ./timers { Timers, TooWide, active_modes_are_apart }
 
 pub data State { active: u64, timers: u64 }
 
@@ -36,10 +36,17 @@ pub type Machine {
   by_event: List<Handlers>,
   timeouts: Handlers,
 }
+  claim @hierarchy.nodes.size > 0 and @timers.suit(@hierarchy)
+
+pub spec fn Machine.is_valid(self, state: State) -> Bool {
+  @hierarchy.is_obeyed_by(state.active) and @timers.are_possible(state.timers, state.active)
+}
 
 pub type Refusal = crosses_parts | no_timer
 
 pub fn Machine.new(take hierarchy: Hierarchy, event_count: Size) -> Machine fails TooWide {
+  require hierarchy.nodes.size > 0
+
   timers = Timers(hierarchy)
   empty = Handlers { sources: 0, by_source: List.filled(hierarchy.nodes.size, []) }
   Machine { hierarchy, timers, by_event: List.filled(event_count, empty), timeouts: empty }
@@ -64,7 +71,10 @@ pub fn Machine.add(edit self, event: Size?, source: Bit, target: Bit, guards: Gu
 }
 
 pub fn Machine.start(self) -> State {
+  claim @is_valid(result) and @timers.have_started(result.timers, result.active)
+
   active = @hierarchy.configuration_with(root)
+  proof active_modes_are_apart(@timers, @hierarchy, active, active)
   State { active, timers: @timers.started(active) }
 }
 

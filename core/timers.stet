@@ -4,7 +4,7 @@ part proofs/timers
 
 import ./bits { Bit, bit, has, lowest, word_size }
 import ./hierarchy { Hierarchy, Ticks, root }
-import ./lanes { Lane, Lanes, width_for }
+import ./lanes { Lane, Lanes, same_bits_same_ticks, width_for }
 
 data Timer { lane: Lane, length: u64 }
   where length >= 1 and (length >> (lane.top - lane.bottom)) == 0
@@ -165,17 +165,88 @@ fn overlay(edit shares: List<Share>, others: [Share]) {
   }
 }
 
+// What's left in a mode's lane, or none if it's stopped or the mode has no timer.
+pub spec fn Timers.ticks(self, word: u64, mode: Int) -> u64? {
+  if 0 <= mode < @by_mode.size and @by_mode[mode] is some(timer) {
+    timer.lane.ticks(word)
+  } else {
+    none
+  }
+}
+
+// The word holds nothing but running timers of active modes, and none has more than its length.
+pub spec fn Timers.are_possible(self, word: u64, active: u64) -> Bool {
+  opaque
+
+  (every mode in 0..64 {
+    if has_bit(active, mode) { (@ticks(word, mode) else 0) <= (@length(mode) else 0) }
+  })
+    and every at in 0..64 {
+      if has_bit(word, at) {
+        any mode in 0..64 {
+          has_bit(active, mode) and @covers(mode, at) and @ticks(word, mode) is not none
+        }
+      }
+    }
+}
+
+// No two of these modes share a lane.
+pub spec fn Timers.are_apart(self, modes: u64) -> Bool {
+  opaque
+
+  every one in 0..64, other in 0..64, at in 0..64 {
+    if has_bit(modes, one) and has_bit(modes, other) and @covers(one, at) and @covers(other, at) {
+      one == other
+    }
+  }
+}
+
+pub spec fn Timers.is_mask(self, word: u64, modes: u64) -> Bool {
+  opaque
+
+  every at in 0..64 {
+    has_bit(word, at) == any mode in 0..64 { has_bit(modes, mode) and @covers(mode, at) }
+  }
+}
+
+pub spec fn Timers.have_started(self, word: u64, modes: u64) -> Bool {
+  @are_possible(word, modes) and every mode in 0..64 {
+    if has_bit(modes, mode) { @ticks(word, mode) == @length(mode) }
+  }
+}
+
 // All the bits in the lanes of these modes.
-pub fn Timers.mask(self, modes: u64) -> u64 { @union(modes, timer => timer.lane.mask()) }
+pub fn Timers.mask(self, modes: u64) -> u64 {
+  claim @is_mask(result, modes)
+
+  @union(modes, timer => timer.lane.mask())
+}
 
 // The word in which the timers of these modes have just started.
 pub fn Timers.started(self, modes: u64) -> u64 {
-  @union(modes, timer => timer.lane.started(timer.length))
+  claim never panics
+  claim if @are_apart(modes) { @have_started(result, modes) }
+
+  word = @union(modes, timer => timer.lane.started(timer.length))
+  proof if @are_apart(modes) { starting(self, modes, word) }
+  word
 }
 
 fn Timers.union(self, modes: u64, bits_of: fn(Timer) -> u64) -> u64 {
+  claim every at in 0..64 {
+    has_bit(result, at) == any mode, slot in @by_mode {
+      has_bit(modes, mode) and slot is some(timer) and has_bit(bits_of(timer), at)
+    }
+  }
+
   var word: u64 = 0
   for mode, slot in @by_mode {
+    invariant every at in 0..64 {
+      has_bit(word, at) == any done in 0..mode {
+        has_bit(modes, done) and @by_mode[done] is some(timer) and has_bit(bits_of(timer), at)
+      }
+    }
+
     if has(modes, mode) and slot is some(timer) { word |= bits_of(timer) }
   }
 
@@ -189,6 +260,12 @@ pub fn Timers.stopped(self, word: u64, mode: Bit) -> u64 {
 
 // The mode has to be active, or its lane may hold another mode's timer.
 pub fn Timers.ticks_left(self, word: u64, mode: Bit) -> Ticks? {
+  claim if @ticks(word, mode) is some(left) {
+    result is some(ticks) and ticks == left
+  } else {
+    result is none
+  }
+
   lane = (try @by_mode[mode]).lane
   if lane.is_running(word) { Int(lane.count(word)) } else { none }
 }
@@ -206,8 +283,19 @@ pub fn Timers.owners(self, due: u64, active: u64) -> u64 {
 
 // Whether a word from outside holds only timers of active modes, none with more than its length.
 pub fn Timers.allow(self, word: u64, active: u64) -> Bool {
-  word == @union(active, timer => {
-    left = timer.lane.count(word)
-    if timer.lane.is_running(word) and left <= timer.length { timer.lane.started(left) } else { 0 }
-  })
+  claim never panics
+  claim if @are_apart(active) { result == @are_possible(word, active) }
+
+  allowed = @union(active, timer => timer.allowed_bits(word))
+  proof if @are_apart(active) { allowing(self, word, active, allowed) }
+  (word & ~allowed) == 0
+}
+
+fn Timer.allowed_bits(self, word: u64) -> u64 {
+  claim every at in 0..64 {
+    has_bit(result, at)
+      == (@lane.covers(at) and @lane.ticks(word) is some(left) and left <= @length)
+  }
+
+  if @lane.is_running(word) and @lane.count(word) <= @length { @lane.mask() } else { 0 }
 }

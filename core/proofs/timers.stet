@@ -88,3 +88,67 @@ proof fn alternatives_can_share(tree: Hierarchy, mode: Bit, theirs: u64, ours: u
     prove tree.are_alternatives(mode, child) and tree.are_alternatives(child, mode)
   }
 }
+
+pub proof fn active_modes_are_apart(timers: Timers, tree: Hierarchy, active: u64, chosen: u64) {
+  require timers.suit(tree), tree.is_obeyed_by(active)
+  require every mode in 0..64 {
+    if has_bit(chosen, mode) { has_bit(active, mode) }
+  }
+
+  claim timers.are_apart(chosen)
+
+  prove every one in 0..64, other in 0..64 {
+    if has_bit(active, one) and tree.are_rivals(one, other) { not has_bit(active, other) }
+  } by {
+    hierarchy.rival_is_inactive(tree, active, one, other)
+  }
+}
+
+proof fn starting(timers: Timers, modes: u64, word: u64) {
+  require timers.are_apart(modes)
+  require every at in 0..64 {
+    has_bit(word, at) == any mode, slot in timers.by_mode {
+      has_bit(modes, mode) and slot is some(timer) and has_bit(timer.lane.started(timer.length), at)
+    }
+  }
+
+  claim timers.have_started(word, modes)
+
+  unfold timers.are_apart(modes)
+  prove every mode, slot in timers.by_mode {
+    if has_bit(modes, mode) and slot is some(timer) { timer.lane.ticks(word) == timer.length }
+  } by {
+    if slot is some(timer) {
+      prove every other in 0..64, at in 0..64 {
+        if has_bit(modes, other) and timers.covers(other, at) and timer.lane.covers(at) {
+          timers.covers(mode, at) and other == mode
+        }
+      }
+
+      same_bits_same_ticks(timer.lane, word, timer.lane.started(timer.length))
+    }
+  }
+}
+
+proof fn allowing(timers: Timers, word: u64, active: u64, allowed: u64) {
+  require timers.are_apart(active)
+  require every at in 0..64 {
+    has_bit(allowed, at) == any mode in 0..64 {
+      has_bit(active, mode)
+        and timers.covers(mode, at)
+        and timers.ticks(word, mode) is some(left)
+        and left <= (timers.length(mode) else 0)
+    }
+  }
+
+  claim timers.are_possible(word, active) == (word & ~allowed == 0)
+
+  unfold timers.are_apart(active)
+  unfold timers.are_possible(word, active)
+  bits.same_bits(word & ~allowed, 0)
+  prove every mode, slot in timers.by_mode {
+    if slot is some(timer) and timers.ticks(word, mode) is not none {
+      timers.covers(mode, timer.lane.bottom) and has_bit(word, timer.lane.bottom)
+    }
+  }
+}
