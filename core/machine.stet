@@ -1,7 +1,9 @@
 // Runs a chart. Modes are bits here, events are numbers and transitions are masks.
-import ./bits { Bit, bit, has }
-import ./hierarchy { Hierarchy, Ticks, root }
-import ./timers { Timers, TooWide, active_modes_are_apart }
+part proofs/machine
+
+import ./bits { Bit, bit, has, overlap }
+import ./hierarchy { Hierarchy, Ticks, replacing_obeys, root }
+import ./timers { Timers, TooWide, active_modes_are_apart, region_is_isolated, replacing_timers }
 
 pub data State { active: u64, timers: u64 }
 
@@ -27,8 +29,35 @@ fn Update.applied_to(self, word: u64) -> u64 { (word & ~@clear) | @set }
 // A compiled transition.
 data Rule { guards: Guards, modes: Update, timers: Update }
 
+// What `Machine.add` makes sure of. The rule clears a region that's active whenever its source is,
+// and fills it from some configuration. It clears that region's lanes, and starts what it enters.
+spec fn Rule.is_sound(self, source: Int, tree: Hierarchy, timers: Timers) -> Bool {
+  opaque
+
+  region = @modes.clear
+  tree.is_region(region)
+    and (every active: u64 {
+      if tree.is_obeyed_by(active) and has_bit(active, source) { overlap(active, region) }
+    })
+    and (any wanted: u64 {
+      tree.is_obeyed_by(wanted) and overlap(wanted, region) and @modes.set == region & wanted
+    })
+    and timers.is_mask(@timers.clear, region)
+    and timers.have_started(@timers.set, @modes.set)
+}
+
 // The rules for one trigger. `sources` has the modes that have any, so a step looks at no others.
 type Handlers { sources: u64, by_source: List<List<Rule>> }
+
+spec fn Handlers.are_sound(self, tree: Hierarchy, timers: Timers) -> Bool {
+  @by_source.size == tree.nodes.size
+    and (every source in 0..64 {
+      has_bit(@sources, source) == (source < @by_source.size and @by_source[source].size > 0)
+    })
+    and every source, rules in @by_source {
+      every rule in rules { rule.is_sound(source, tree, timers) }
+    }
+}
 
 pub type Machine {
   pub readonly hierarchy: Hierarchy,
@@ -37,9 +66,34 @@ pub type Machine {
   timeouts: Handlers,
 }
   claim @hierarchy.nodes.size > 0 and @timers.suit(@hierarchy)
+  claim every handlers in @by_event { handlers.are_sound(@hierarchy, @timers) }
+  claim @timeouts.are_sound(@hierarchy, @timers)
 
 pub spec fn Machine.is_valid(self, state: State) -> Bool {
   @hierarchy.is_obeyed_by(state.active) and @timers.are_possible(state.timers, state.active)
+}
+
+// The ticks that a mode's timer has left, or none if it isn't running.
+pub spec fn Machine.timer(self, state: State, mode: Int) -> u64? {
+  if has_bit(state.active, mode) { @timers.ticks(state.timers, mode) } else { none }
+}
+
+// Whether `change` is all that happened between two states. An entry starts a mode's timer, an exit
+// cancels it, and every other timer is as it was.
+pub spec fn Machine.is_change(self, before: State, change: Change, after: State) -> Bool {
+  every mode in 0..64 {
+    was_active = has_bit(before.active, mode)
+    is_active = has_bit(after.active, mode)
+    if has_bit(change.entries, mode) {
+      is_active
+        and was_active == has_bit(change.exits, mode)
+        and @timer(after, mode) == @timers.length(mode)
+    } else if has_bit(change.exits, mode) {
+      was_active and not is_active
+    } else {
+      is_active == was_active and @timer(after, mode) == @timer(before, mode)
+    }
+  }
 }
 
 pub type Refusal = crosses_parts | no_timer
@@ -59,15 +113,21 @@ pub fn Machine.add(edit self, event: Size?, source: Bit, target: Bit, guards: Gu
   if event is none and @hierarchy.nodes[source].timer is none { fail :no_timer }
 
   replaced = @hierarchy.replaced(source, target) else fail :crosses_parts
-  entered = replaced & @hierarchy.configuration_with(target)
+  wanted = @hierarchy.configuration_with(target)
+  entered = replaced & wanted
   modes = Update { clear: replaced, set: entered }
 
   // A mode elsewhere that shares one of these lanes can't be active along with the source.
   timers = Update { clear: @timers.mask(replaced), set: @timers.started(entered) }
+  rule = Rule { guards, modes, timers }
+  prove rule.is_sound(source, @hierarchy, @timers) by {
+    active_modes_are_apart(@timers, @hierarchy, wanted, entered)
+    prove overlap(wanted, replaced)
+  }
 
   edit handlers = if event is some(at) { @by_event[at] } else { @timeouts }
   handlers.sources |= bit(source)
-  handlers.by_source[source].push(Rule { guards, modes, timers })
+  handlers.by_source[source].push(rule)
 }
 
 pub fn Machine.start(self) -> State {
@@ -83,6 +143,8 @@ pub fn Machine.ticks_left(self, state: State, mode: Bit) -> Ticks? {
 }
 
 pub fn Machine.send(self, edit state: State, event: Size, conditions: u64) -> Change {
+  claim if @is_valid(old state) { @is_valid(state) and @is_change(old state, result, state) }
+
   @step(edit state, @by_event[event], state.active, conditions)
 }
 
@@ -128,10 +190,22 @@ inline fn Machine.step(
   offered: u64,
   conditions: u64,
 ) -> Change {
+  proved require handlers.are_sound(@hierarchy, @timers)
+  proved require every mode in 0..64 {
+    if has_bit(offered, mode) { has_bit(state.active, mode) }
+  }
+
+  claim if @is_valid(old state) { @is_valid(state) and @is_change(old state, result, state) }
+
   before = state.active
   var waiting = offered & handlers.sources, replaced: u64 = 0
   while waiting != 0 {
     decreases waiting
+    invariant every mode in 0..64 {
+      if has_bit(waiting, mode) { has_bit(offered, mode) and has_bit(handlers.sources, mode) }
+    }
+
+    invariant @is_partway(old state, replaced, state)
 
     source = @hierarchy.first_innermost(waiting)
     waiting &= ~bit(source)
@@ -143,6 +217,7 @@ inline fn Machine.step(
     waiting &= ~@hierarchy.nodes[source].ancestors
     if (rule.modes.clear & replaced) != 0 { continue }
 
+    proof taking_a_rule(self, rule, source, old state, replaced, state)
     replaced |= rule.modes.clear
     state.active = rule.modes.applied_to(state.active)
     state.timers = rule.timers.applied_to(state.timers)

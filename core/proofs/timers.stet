@@ -152,3 +152,96 @@ proof fn allowing(timers: Timers, word: u64, active: u64, allowed: u64) {
     }
   }
 }
+
+// Clearing a region's lanes and starting some of its timers leaves the timers outside it alone.
+pub proof fn replacing_timers(
+  timers: Timers,
+  word: u64,
+  active: u64,
+  region: u64,
+  entered: u64,
+  clear: u64,
+  set: u64,
+) {
+  require timers.are_possible(word, active),
+    timers.is_mask(clear, region),
+    timers.have_started(set, entered)
+  require every mode in 0..64 {
+    if has_bit(entered, mode) { has_bit(region, mode) }
+  }
+
+  require timers.is_isolated(region, active)
+
+  spec after = (word & ~clear) | set
+  claim every mode in 0..64 {
+    if has_bit(entered, mode) { timers.ticks(after, mode) == timers.length(mode) }
+  }
+
+  claim every mode in 0..64 {
+    if has_bit(active, mode) and not has_bit(region, mode) {
+      timers.ticks(after, mode) == timers.ticks(word, mode)
+    }
+  }
+
+  claim timers.are_possible(after, (active & ~region) | entered)
+
+  unfold timers.are_possible(word, active)
+  unfold timers.are_possible(set, entered)
+  unfold timers.is_mask(clear, region)
+  unfold timers.is_isolated(region, active)
+  prove every mode in 0..64 {
+    if has_bit(entered, mode) { timers.ticks(after, mode) == timers.ticks(set, mode) }
+  } by {
+    same_lane_bits(timers, mode, after, set)
+  }
+
+  prove every mode in 0..64 {
+    if has_bit(active, mode) and not has_bit(region, mode) {
+      timers.ticks(after, mode) == timers.ticks(word, mode)
+    }
+  } by {
+    same_lane_bits(timers, mode, after, word)
+  }
+}
+
+// No active mode outside the region shares a lane with a mode in it.
+spec fn Timers.is_isolated(self, region: u64, active: u64) -> Bool {
+  opaque
+
+  every mode in 0..64, inner in 0..64, at in 0..64 {
+    if has_bit(active, mode)
+        and has_bit(region, inner)
+        and @covers(mode, at)
+        and @covers(inner, at) {
+      has_bit(region, mode)
+    }
+  }
+}
+
+pub proof fn region_is_isolated(timers: Timers, tree: Hierarchy, region: u64, active: u64) {
+  require timers.suit(tree),
+    tree.is_region(region),
+    tree.is_obeyed_by(active),
+    bits.overlap(active, region)
+  claim timers.is_isolated(region, active)
+
+  prove every mode in 0..64, inner in 0..64 {
+    if has_bit(active, mode) and has_bit(region, inner) and tree.are_rivals(mode, inner) {
+      has_bit(region, mode)
+    }
+  } by {
+    hierarchy.rival_is_in_region(tree, region, active, mode, inner)
+  }
+}
+
+proof fn same_lane_bits(timers: Timers, mode: Int, one: u64, other: u64) {
+  require every at in 0..64 {
+    if timers.covers(mode, at) { has_bit(one, at) == has_bit(other, at) }
+  }
+
+  claim timers.ticks(one, mode) == timers.ticks(other, mode)
+
+  if 0 <= mode < timers.by_mode.size and timers.by_mode[mode] is some(timer) {
+    same_bits_same_ticks(timer.lane, one, other)
+  }
+}
