@@ -234,13 +234,22 @@ pub fn Hierarchy.replaced(self, source: Bit, target: Bit) -> u64? {
 // The first of `modes` that has none of the others inside it.
 pub fn Hierarchy.first_innermost(self, modes: u64) -> Bit {
   require modes != 0
-  claim has(modes, result)
+  claim has_bit(modes, result)
+  claim every mode in 0..64 {
+    if has_bit(modes, mode) and @is_within(mode, result) { mode == result }
+  }
 
   var inner = modes
   loop {
     invariant inner != 0 and (inner & ~modes) == 0
+    invariant every outer in 0..64, each in 0..64 {
+      if has_bit(inner, outer) and has_bit(modes, each) and @is_within(each, outer) {
+        has_bit(inner, each)
+      }
+    }
 
     mode = lowest(inner)
+    proof inside_is_inside(self, mode)
     inner &= (inner - 1) & @nodes[mode].descendants
     if inner == 0 { return mode }
   }

@@ -13,11 +13,23 @@ pub data Change { exits: u64, entries: u64 }
 // What a transition asks of a word: the bits that have to be set, and those that have to be clear.
 pub data Test { ones: u64 = 0, zeros: u64 = 0 }
 
-fn Test.wrong_bits(self, word: u64) -> u64 { (~word & @ones) | (word & @zeros) }
+pub spec fn Test.is_met(self, word: u64) -> Bool {
+  every at in 0..64 {
+    if has_bit(word, at) { not has_bit(@zeros, at) } else { not has_bit(@ones, at) }
+  }
+}
+
+fn Test.wrong_bits(self, word: u64) -> u64 {
+  claim (result == 0) == @is_met(word)
+
+  (~word & @ones) | (word & @zeros)
+}
 
 pub data Guards { modes: Test = Test {}, conditions: Test = Test {} }
 
 fn Guards.pass(self, active: u64, conditions: u64) -> Bool {
+  claim result == (@modes.is_met(active) and @conditions.is_met(conditions))
+
   (@modes.wrong_bits(active) | @conditions.wrong_bits(conditions)) == 0
 }
 
@@ -96,6 +108,71 @@ pub spec fn Machine.is_change(self, before: State, change: Change, after: State)
   }
 }
 
+// A trigger that's offered to some of the active modes.
+spec data Offer { tree: Hierarchy, handlers: Handlers, offered: u64, active: u64, conditions: u64 }
+
+// The first of a mode's rules whose guards pass.
+spec fn Offer.choice(self, source: Int) -> Rule? {
+  opaque
+
+  if not has_bit(@offered, source) or source >= @handlers.by_source.size { return none }
+  @handlers.by_source[source].first_where(rule => rule.guards.pass(@active, @conditions))
+}
+
+// A mode only gets a turn if no mode inside it has a transition that's enabled.
+spec fn Offer.gives_turn_to(self, source: Int) -> Bool {
+  every inner, node in @tree.nodes {
+    if has_bit(node.ancestors, source) { @choice(inner) is none }
+  }
+}
+
+// Whether `mode` is in a region that `change` replaced, just as a mode that had a turn chose.
+spec fn Offer.explains(self, change: Change, mode: Int) -> Bool {
+  any source in 0..64 {
+    @choice(source) is some(rule)
+      and @gives_turn_to(source)
+      and has_bit(rule.modes.clear, mode)
+      and change.includes(rule.modes, @active)
+  }
+}
+
+spec fn Change.includes(self, update: Update, active: u64) -> Bool {
+  opaque
+
+  @exits & update.clear == active & update.clear and @entries & update.clear == update.set
+}
+
+// Each exit and entry comes from a mode that had a turn. And each of those has its transition
+// taken, or else loses to another that replaces some of the same modes.
+spec fn Offer.is_answered_by(self, change: Change) -> Bool {
+  (every mode in 0..64 {
+    if has_bit(change.exits | change.entries, mode) { @explains(change, mode) }
+  })
+    and every source in 0..64 {
+      if @choice(source) is some(rule) and @gives_turn_to(source) {
+        any mode in 0..64 { has_bit(rule.modes.clear, mode) and @explains(change, mode) }
+      }
+    }
+}
+
+// Whether `change` answers an event with inner transitions taking precedence over outer ones.
+pub spec fn Machine.answers(
+  self,
+  state: State,
+  event: Int,
+  conditions: u64,
+  change: Change,
+) -> Bool {
+  @by_event.get(event) is some(handlers)
+    and Offer {
+      tree: @hierarchy,
+      handlers,
+      offered: state.active,
+      active: state.active,
+      conditions,
+    }.is_answered_by(change)
+}
+
 pub type Refusal = crosses_parts | no_timer
 
 pub fn Machine.new(take hierarchy: Hierarchy, event_count: Size) -> Machine fails TooWide {
@@ -144,6 +221,7 @@ pub fn Machine.ticks_left(self, state: State, mode: Bit) -> Ticks? {
 
 pub fn Machine.send(self, edit state: State, event: Size, conditions: u64) -> Change {
   claim if @is_valid(old state) { @is_valid(state) and @is_change(old state, result, state) }
+  claim @answers(old state, event, conditions, result)
 
   @step(edit state, @by_event[event], state.active, conditions)
 }
@@ -190,12 +268,14 @@ inline fn Machine.step(
   offered: u64,
   conditions: u64,
 ) -> Change {
+  spec offer = Offer { tree: @hierarchy, handlers, offered, active: old state.active, conditions }
   proved require handlers.are_sound(@hierarchy, @timers)
   proved require every mode in 0..64 {
     if has_bit(offered, mode) { has_bit(state.active, mode) }
   }
 
   claim if @is_valid(old state) { @is_valid(state) and @is_change(old state, result, state) }
+  claim offer.is_answered_by(result)
 
   before = state.active
   var waiting = offered & handlers.sources, replaced: u64 = 0
@@ -206,8 +286,12 @@ inline fn Machine.step(
     }
 
     invariant @is_partway(old state, replaced, state)
+    invariant offer.is_settled_except(waiting, replaced)
+    invariant offer.explains_all(replaced, state.active)
 
     source = @hierarchy.first_innermost(waiting)
+    proof taking_a_turn(offer, source, waiting, replaced)
+    proof unfold offer.choice(source)
     waiting &= ~bit(source)
     rules = handlers.by_source[source]
     rule = rules.first_where(each => each.guards.pass(before, conditions)) else continue
@@ -218,6 +302,7 @@ inline fn Machine.step(
     if (rule.modes.clear & replaced) != 0 { continue }
 
     proof taking_a_rule(self, rule, source, old state, replaced, state)
+    proof explaining_a_rule(offer, @timers, source, rule, replaced, state.active)
     replaced |= rule.modes.clear
     state.active = rule.modes.applied_to(state.active)
     state.timers = rule.timers.applied_to(state.timers)

@@ -164,3 +164,13 @@ pub proof fn rival_is_in_region(tree: Hierarchy, region: u64, active: u64, mode:
     ancestors_nest(tree, mode, left)
   }
 }
+
+pub proof fn inside_is_inside(tree: Hierarchy, group: Int) {
+  claim every mode in 0..64, middle in 0..64 {
+    if tree.is_within(mode, middle) and tree.is_within(middle, group) {
+      tree.is_within(mode, group)
+    }
+  } by {
+    ancestors_nest(tree, mode, middle)
+  }
+}

@@ -53,3 +53,95 @@ proof fn taking_a_rule(
     prove machine.is_valid(rule.applied_to(now))
   }
 }
+
+// A mode with an enabled transition that's no longer waiting holds back the groups around it. If it
+// had a turn, some of its region has been replaced.
+spec fn Offer.is_settled_except(self, waiting: u64, replaced: u64) -> Bool {
+  opaque
+
+  every source, node in @tree.nodes {
+    if not has_bit(waiting, source) and @choice(source) is some(rule) {
+      not overlap(node.ancestors, waiting)
+        and if @gives_turn_to(source) { overlap(rule.modes.clear, replaced) }
+    }
+  }
+}
+
+spec fn Offer.explains_all(self, replaced: u64, now: u64) -> Bool {
+  opaque
+
+  change = Change { exits: @active & replaced, entries: now & replaced }
+  every mode in 0..64 {
+    if has_bit(replaced, mode) {
+      any source in 0..64 {
+        @choice(source) is some(rule)
+          and @gives_turn_to(source)
+          and has_bit(rule.modes.clear, mode)
+          and change.includes(rule.modes, @active)
+          and rule.modes.clear & ~replaced == 0
+      }
+    }
+  }
+}
+
+proof fn taking_a_turn(offer: Offer, source: Bit, waiting: u64, replaced: u64) {
+  require source < offer.tree.nodes.size,
+    has_bit(waiting, source),
+    offer.is_settled_except(waiting, replaced)
+  require every mode in 0..64 {
+    if has_bit(waiting, mode) and offer.tree.is_within(mode, source) { mode == source }
+  }
+
+  spec rest = waiting & ~bit(source)
+  spec unblocked = rest & ~offer.tree.nodes[source].ancestors
+  claim offer.gives_turn_to(source)
+  claim if offer.choice(source) is none { offer.is_settled_except(rest, replaced) }
+  claim if offer.choice(source) is some(rule) and overlap(rule.modes.clear, replaced) {
+    offer.is_settled_except(unblocked, replaced)
+  }
+
+  claim if offer.choice(source) is some(rule)
+      and overlap(rule.modes.clear, replaced | rule.modes.clear) {
+    offer.is_settled_except(unblocked, replaced | rule.modes.clear)
+  }
+
+  unfold offer.is_settled_except(waiting, replaced)
+  prove every middle in 0..64, group in 0..64 {
+    if offer.tree.is_within(source, middle) and offer.tree.is_within(middle, group) {
+      offer.tree.is_within(source, group)
+    }
+  } by {
+    hierarchy.inside_is_inside(offer.tree, group)
+  }
+}
+
+proof fn explaining_a_rule(
+  offer: Offer,
+  timers: Timers,
+  source: Bit,
+  rule: Rule,
+  replaced: u64,
+  now: u64,
+) {
+  require offer.choice(source) == rule,
+    offer.gives_turn_to(source),
+    offer.explains_all(replaced, now)
+  require rule.modes.clear & replaced == 0, rule.is_sound(source, offer.tree, timers)
+
+  spec more = replaced | rule.modes.clear
+  claim offer.explains_all(more, rule.modes.applied_to(now)) and overlap(rule.modes.clear, more)
+
+  prove rule.modes.set & ~rule.modes.clear == 0 and overlap(rule.modes.clear, more) by {
+    unfold rule.is_sound(source, offer.tree, timers)
+  }
+
+  unfold offer.explains_all(replaced, now)
+  so_far = Change { exits: offer.active & replaced, entries: now & replaced }
+  change = Change { exits: offer.active & more, entries: rule.modes.applied_to(now) & more }
+  prove change.includes(rule.modes, offer.active)
+  prove every update: Update {
+    if update.clear & ~replaced == 0 and so_far.includes(update, offer.active) {
+      update.clear & ~more == 0 and change.includes(update, offer.active)
+    }
+  }
+}
