@@ -19,6 +19,7 @@ pub spec fn Lane.ticks(self, word: u64) -> u64? {
   opaque
 
   claim (result is not none) == has_bit(word, @bottom)
+  claim (result else 0) <= Int.max_value()
 
   if @is_running(word) { @count(word) } else { none }
 }

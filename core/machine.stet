@@ -3,7 +3,11 @@ part proofs/machine
 
 import ./bits { Bit, bit, has, overlap }
 import ./hierarchy { Hierarchy, Ticks, replacing_obeys, root }
-import ./timers { Timers, TooWide, active_modes_are_apart, region_is_isolated, replacing_timers }
+import ./lanes as lane_word { has_counted }
+import ./timers {
+  counting_down, running_lanes_are_owned, stopping, Timers, TooWide, active_modes_are_apart,
+  region_is_isolated, replacing_timers,
+}
 
 pub data State { active: u64, timers: u64 }
 
@@ -173,6 +177,47 @@ pub spec fn Machine.answers(
     }.is_answered_by(change)
 }
 
+// Whether `ticks` have come off every running timer, and nothing else has changed.
+pub spec fn Machine.is_wait(self, before: State, ticks: Int, after: State) -> Bool {
+  after.active == before.active and every mode in 0..64 {
+    has_counted(@timer(before, mode), @timer(after, mode), ticks)
+  }
+}
+
+// Whether one timer that had run out was stopped, and its mode alone was offered the timeout. No
+// mode inside that one had a timer that had run out too.
+pub spec fn Machine.is_timeout(
+  self,
+  before: State,
+  conditions: u64,
+  change: Change,
+  after: State,
+) -> Bool {
+  opaque
+
+  any mode: Bit, stopped: State {
+    @timer(before, mode) == 0
+      and (every inner in 0..64 {
+        if @hierarchy.is_within(inner, mode) and @timer(before, inner) == 0 { inner == mode }
+      })
+      and @is_stop(before, mode, stopped)
+      and @is_change(stopped, change, after)
+      and Offer {
+        tree: @hierarchy,
+        handlers: @timeouts,
+        offered: bit(mode),
+        active: before.active,
+        conditions,
+      }.is_answered_by(change)
+  }
+}
+
+spec fn Machine.is_stop(self, before: State, mode: Int, after: State) -> Bool {
+  after.active == before.active and @timer(after, mode) is none and every other in 0..64 {
+    other == mode or @timer(after, other) == @timer(before, other)
+  }
+}
+
 pub type Refusal = crosses_parts | no_timer
 
 pub fn Machine.new(take hierarchy: Hierarchy, event_count: Size) -> Machine fails TooWide {
@@ -226,7 +271,20 @@ pub fn Machine.send(self, edit state: State, event: Size, conditions: u64) -> Ch
   @step(edit state, @by_event[event], state.active, conditions)
 }
 
+// Whether `ticks` is the least that any running timer has left, or none if there's no such timer.
+pub spec fn Machine.is_soonest(self, state: State, ticks: Int?) -> Bool {
+  (every mode in 0..64 {
+    if @timer(state, mode) is some(left) { ticks is some(least) and least <= left }
+  })
+    and if ticks is some(least) {
+      any mode in 0..64 { @timer(state, mode) is some(left) and left == least }
+    }
+}
+
 pub fn Machine.ticks_until_timeout(self, state: State) -> Ticks? {
+  claim if @is_valid(state) { @is_soonest(state, result) }
+
+  proof if @is_valid(state) { running_lanes_are_owned(@timers, state.timers, state.active) }
   if state.timers == 0 { return none }
   Int(@timers.lanes.ticks_until_due(state.timers, u64(Int.max_value())))
 }
@@ -239,24 +297,48 @@ pub inline fn Machine.next_timeout(
   edit ticks: Ticks,
   conditions: u64,
 ) -> Change? {
+  claim ticks <= old ticks
+  claim if @is_valid(old state) { @is_valid(state) }
+  claim if @is_valid(old state) and result is none {
+    ticks == 0
+      and @is_wait(old state, old ticks - ticks, state)
+      and every mode in 0..64 { @timer(state, mode) != 0 }
+  }
+
+  claim if @is_valid(old state) and result is some(change) {
+    any due: State {
+      @is_wait(old state, old ticks - ticks, due) and @is_timeout(due, conditions, change, state)
+    }
+  }
+
   lanes = @timers.lanes
   if lanes.due(state.timers) == 0 {
     // Every running lane has at least a tick left, so a single tick needs no search.
     spent = if ticks <= 1 { u64(ticks) } else { lanes.ticks_until_due(state.timers, u64(ticks)) }
     state.timers = lanes.count_down(state.timers, spent)
+    proof counting_down(@timers, old state.timers, state.active, state.timers, spent)
     ticks -= Int(spent)
     if lanes.due(state.timers) == 0 { return none }
   }
 
+  prove @is_wait(old state, old ticks - ticks, state)
   @deliver_timeout(edit state, conditions)
 }
 
 // Timeouts that are due together get a step each. In a shared step, an inner one would take
 // precedence over an outer one, and the outer would be lost for good.
 fn Machine.deliver_timeout(self, edit state: State, conditions: u64) -> Change {
-  due = @timers.owners(@timers.lanes.due(state.timers), state.active)
-  mode = @hierarchy.first_innermost(due)
+  claim if @is_valid(old state) {
+    @is_valid(state) and @is_timeout(old state, conditions, result, state)
+  }
+
+  mode = @hierarchy.first_innermost(@timers.due_modes(state.timers, state.active))
   state.timers = @timers.stopped(state.timers, mode)
+  prove if @is_valid(old state) { @is_valid(state) and @is_stop(old state, mode, state) } by {
+    active_modes_are_apart(@timers, @hierarchy, state.active, state.active)
+    stopping(@timers, old state.timers, state.active, mode, state.timers)
+  }
+
   @step(edit state, @timeouts, bit(mode), conditions)
 }
 

@@ -4,7 +4,7 @@ part proofs/timers
 
 import ./bits { Bit, bit, has, lowest, word_size }
 import ./hierarchy { Hierarchy, Ticks, root }
-import ./lanes { Lane, Lanes, same_bits_same_ticks, width_for }
+import ./lanes { Lane, Lanes, has_counted, same_bits_same_ticks, width_for }
 
 data Timer { lane: Lane, length: u64 }
   where length >= 1 and (length >> (lane.top - lane.bottom)) == 0
@@ -254,6 +254,10 @@ fn Timers.union(self, modes: u64, bits_of: fn(Timer) -> u64) -> u64 {
 }
 
 pub fn Timers.stopped(self, word: u64, mode: Bit) -> u64 {
+  claim every at in 0..64 {
+    has_bit(result, at) == (has_bit(word, at) and not @covers(mode, at))
+  }
+
   timer = @by_mode[mode] else panic("only a mode with a timer can stop one")
   word & ~timer.lane.mask()
 }
@@ -270,10 +274,23 @@ pub fn Timers.ticks_left(self, word: u64, mode: Bit) -> Ticks? {
   if lane.is_running(word) { Int(lane.count(word)) } else { none }
 }
 
-// The active modes that own the lanes in `due`, which is a result of `Lanes.due`.
-pub fn Timers.owners(self, due: u64, active: u64) -> u64 {
+// The active modes whose timers have run out.
+pub fn Timers.due_modes(self, word: u64, active: u64) -> u64 {
+  claim every mode in 0..64 {
+    has_bit(result, mode) == (has_bit(active, mode) and @ticks(word, mode) == 0)
+  }
+
+  due = @lanes.due(word)
   var rest = due, modes: u64 = 0
   while rest != 0 {
+    invariant rest & ~due == 0
+    invariant every mode in 0..64 {
+      has_bit(modes, mode)
+        == (mode < @by_mode.size
+          and @by_mode[mode] is some(timer)
+          and has_bit(due & ~rest, timer.lane.top))
+    }
+
     modes |= @sharers_by_top[lowest(rest)]
     rest &= rest - 1
   }

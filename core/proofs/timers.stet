@@ -245,3 +245,61 @@ proof fn same_lane_bits(timers: Timers, mode: Int, one: u64, other: u64) {
     same_bits_same_ticks(timer.lane, one, other)
   }
 }
+
+pub proof fn counting_down(timers: Timers, word: u64, active: u64, after: u64, ticks: u64) {
+  require timers.lanes.have_counted(word, after, ticks)
+  claim every mode in 0..64 {
+    has_counted(timers.ticks(word, mode), timers.ticks(after, mode), ticks)
+  }
+
+  claim if timers.are_possible(word, active) { timers.are_possible(after, active) }
+
+  if timers.are_possible(word, active) {
+    running_lanes_are_owned(timers, word, active)
+    unfold timers.are_possible(word, active)
+  }
+}
+
+pub proof fn running_lanes_are_owned(timers: Timers, word: u64, active: u64) {
+  require timers.are_possible(word, active)
+  claim every lane: Lane {
+    if timers.lanes.has(lane) and has_bit(word, lane.bottom) {
+      any mode in 0..64 {
+        has_bit(active, mode)
+          and timers.covers(mode, lane.bottom)
+          and timers.ticks(word, mode) == lane.ticks(word)
+      }
+    }
+  }
+
+  claim (word == 0) == every mode in 0..64 {
+    if has_bit(active, mode) { timers.ticks(word, mode) is none }
+  }
+
+  unfold timers.are_possible(word, active)
+  bits.same_bits(word, 0)
+}
+
+pub proof fn stopping(timers: Timers, word: u64, active: u64, mode: Bit, after: u64) {
+  require timers.are_possible(word, active), timers.are_apart(active), has_bit(active, mode)
+  require every at in 0..64 {
+    has_bit(after, at) == (has_bit(word, at) and not timers.covers(mode, at))
+  }
+
+  claim timers.are_possible(after, active) and timers.ticks(after, mode) is none
+  claim every other in 0..64 {
+    if other != mode and has_bit(active, other) {
+      timers.ticks(after, other) == timers.ticks(word, other)
+    }
+  }
+
+  unfold timers.are_possible(word, active)
+  unfold timers.are_apart(active)
+  prove every other in 0..64 {
+    if other != mode and has_bit(active, other) {
+      timers.ticks(after, other) == timers.ticks(word, other)
+    }
+  } by {
+    same_lane_bits(timers, other, after, word)
+  }
+}
