@@ -51,9 +51,33 @@ pub const root = 0
 
 pub fn Hierarchy.new() -> Hierarchy { Hierarchy { nodes: [] } }
 
+pub inline spec fn Node.is_like(self, kind: Kind, timer: TimerLength?, parent: Int) -> Bool {
+  @kind == kind and @timer == timer and @parent == parent
+}
+
+// Whether it has all the modes of `earlier`, in the same places.
+pub spec fn Hierarchy.extends(self, earlier: Hierarchy) -> Bool {
+  @nodes.size >= earlier.nodes.size and every mode, node in earlier.nodes {
+    @nodes[mode].is_like(node.kind, node.timer, node.parent)
+  }
+}
+
+// It has a root, and every group of alternatives has one to start in.
+pub spec fn Hierarchy.is_complete(self) -> Bool {
+  @nodes.size > 0 and every node in @nodes { node.kind == :parallel or node.children != 0 }
+}
+
 // Gives a mode the next bit, or returns none if the word is full. Only the root has no parent.
 pub fn Hierarchy.add(edit self, kind: Kind, timer: TimerLength?, parent: Bit?) -> Bit? {
   require (parent is none) == @nodes.is_empty()
+  claim if result is none { identical(self, old self) and @nodes.size == word_size }
+  claim if result is some(added) {
+    added == old @nodes.size
+      and @nodes.size == added + 1
+      and @nodes[added].is_like(kind, timer, parent else root)
+  }
+
+  claim @extends(old self)
 
   mode = try Bit.of(@nodes.size)
   var ancestors: u64 = 0

@@ -81,7 +81,7 @@ pub type Machine {
   by_event: List<Handlers>,
   timeouts: Handlers,
 }
-  claim @hierarchy.nodes.size > 0 and @timers.suit(@hierarchy)
+  claim @hierarchy.is_complete() and @timers.suit(@hierarchy)
   claim every handlers in @by_event { handlers.are_sound(@hierarchy, @timers) }
   claim @timeouts.are_sound(@hierarchy, @timers)
 
@@ -221,7 +221,7 @@ spec fn Machine.is_stop(self, before: State, mode: Int, after: State) -> Bool {
 pub type Refusal = crosses_parts | no_timer
 
 pub fn Machine.new(take hierarchy: Hierarchy, event_count: Size) -> Machine fails TooWide {
-  require hierarchy.nodes.size > 0
+  proved require hierarchy.is_complete()
 
   timers = Timers(hierarchy)
   empty = Handlers { sources: 0, by_source: List.filled(hierarchy.nodes.size, []) }
