@@ -80,6 +80,17 @@ pub fn Chart.compile(
 }
 
 fn Chart.add(edit self, transition: Transition<Mode, Event, Condition>) fails ChartError<Mode> {
+  claim identical(@numbering, old @numbering)
+  claim if succeeds {
+    @numbering.find(transition.from) is some(from)
+      and @numbering.find(transition.to) is some(to)
+      and any compiled: Guards {
+        trigger: Size? = if transition.on is :event(each) { each.position() } else { none }
+        @machine.has_added(old @machine, trigger, from, to, compiled)
+          and (old self).mean_the_same(compiled, transition.when)
+      }
+  }
+
   source = @numbering.bit_of(transition.from)
   target = @numbering.bit_of(transition.to)
   guards = @compile_guards(transition.when)
@@ -92,18 +103,57 @@ fn Chart.add(edit self, transition: Transition<Mode, Event, Condition>) fails Ch
   }
 }
 
+spec fn Chart.passes(
+  self,
+  guard: Guard<Mode, Condition>,
+  active: u64,
+  conditions: Conditions<Condition>,
+) -> Bool {
+  opaque
+
+  match guard {
+    :holds(condition) => conditions.has(condition)
+    :unless(condition) => not conditions.has(condition)
+    :active(mode) => @numbering.is_in(active, mode)
+    :inactive(mode) => not @numbering.is_in(active, mode)
+  }
+}
+
+spec fn Chart.mean_the_same(self, guards: Guards, when: [Guard<Mode, Condition>]) -> Bool {
+  every active: u64, conditions: Conditions<Condition> {
+    guards.pass(active, conditions.word)
+      == every guard in when { @passes(guard, active, conditions) }
+  }
+}
+
 fn Chart.compile_guards(self, when: [Guard<Mode, Condition>]) -> Guards fails ChartError<Mode> {
+  claim if succeeds { @mean_the_same(result, when) }
+
   var guards = Guards {}
-  for guard in when {
-    match guard {
-      :holds(condition) => guards.conditions.ones |= bit(condition.position())
-      :unless(condition) => guards.conditions.zeros |= bit(condition.position())
-      :active(mode) => guards.modes.ones |= bit(@numbering.bit_of(mode))
-      :inactive(mode) => guards.modes.zeros |= bit(@numbering.bit_of(mode))
-    }
+  for done, guard in when {
+    invariant @mean_the_same(guards, when[..done])
+
+    @add_guard(edit guards, guard)
   }
 
   guards
+}
+
+fn Chart.add_guard(self, edit guards: Guards, guard: Guard<Mode, Condition>)
+    fails ChartError<Mode> {
+  claim if succeeds {
+    every active: u64, conditions: Conditions<Condition> {
+      guards.pass(active, conditions.word)
+        == ((old guards).pass(active, conditions.word) and @passes(guard, active, conditions))
+    }
+  }
+
+  match guard {
+    :holds(condition) => guards.conditions.ask(condition.position(), true)
+    :unless(condition) => guards.conditions.ask(condition.position(), false)
+    :active(mode) => guards.modes.ask(@numbering.bit_of(mode), true)
+    :inactive(mode) => guards.modes.ask(@numbering.bit_of(mode), false)
+  }
 }
 
 // Returns a controller in its first modes, and the step that enters them.

@@ -1,5 +1,5 @@
 // Laws that take several calls to state. Nothing imports this file, which is here for its proofs.
-import ./modes { Action, Chart, Conditions, Controller, Step, Ticks }
+import ./modes { Action, Chart, Conditions, Controller, Enum, Step, Ticks }
 
 pub type Mode = heating | defrosting | resting
 pub type Event = demand | satisfied
@@ -32,4 +32,31 @@ pub fn send_advance_and_read(
   })
 
   latest
+}
+
+// Stands in for a variant with n cases.
+pub data Numbered<n> { number: Size } where number < n
+
+pub Numbered<n> is Enum {
+  fn count() -> Size { n }
+  fn position(self) -> Size { @number }
+}
+
+// `of` and `set` can't make these two claims themselves, since a chart may have no conditions.
+pub fn list_conditions(true_ones: [Numbered<64>]) -> Conditions<Numbered<64>> {
+  claim every condition: Numbered<64> { result.has(condition) == true_ones.has(condition) }
+
+  Conditions.of(true_ones)
+}
+
+pub fn set_condition(
+  edit conditions: Conditions<Numbered<64>>,
+  condition: Numbered<64>,
+  is_true: Bool,
+) {
+  claim every other: Numbered<64> {
+    conditions.has(other) == if other == condition { is_true } else { (old conditions).has(other) }
+  }
+
+  conditions.set(condition, is_true)
 }

@@ -5,6 +5,10 @@ import ./enum { Enum }
 // The conditions that are true. Their type may have up to 64 cases.
 pub type Conditions<Condition: Enum> { pub readonly word: u64 }
 
+pub spec fn Conditions.has(self, condition: Condition) -> Bool {
+  has_bit(@word, condition.position())
+}
+
 pub fn Conditions.of(true_ones: [Condition]) -> Conditions<Condition> {
   var conditions = Conditions<Condition> { word: 0 }
   for condition in true_ones { conditions.set(condition, true) }

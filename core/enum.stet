@@ -21,5 +21,5 @@ every variant of Nothing is Enum {
 // The Condition of a chart that has none.
 Nothing is Enum {
   fn count() -> Size { 0 }
-  fn position(self) -> Size { never }
+  fn position(self) -> Size { panic("this chart has no conditions") }
 }

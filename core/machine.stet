@@ -23,6 +23,14 @@ pub spec fn Test.is_met(self, word: u64) -> Bool {
   }
 }
 
+pub fn Test.ask(edit self, at: Bit, is_set: Bool) {
+  claim every word: u64 {
+    @is_met(word) == ((old self).is_met(word) and has_bit(word, at) == is_set)
+  }
+
+  if is_set { @ones |= bit(at) } else { @zeros |= bit(at) }
+}
+
 fn Test.wrong_bits(self, word: u64) -> u64 {
   claim (result == 0) == @is_met(word)
 
@@ -31,7 +39,7 @@ fn Test.wrong_bits(self, word: u64) -> u64 {
 
 pub data Guards { modes: Test = Test {}, conditions: Test = Test {} }
 
-fn Guards.pass(self, active: u64, conditions: u64) -> Bool {
+pub fn Guards.pass(self, active: u64, conditions: u64) -> Bool {
   claim result == (@modes.is_met(active) and @conditions.is_met(conditions))
 
   (@modes.wrong_bits(active) | @conditions.wrong_bits(conditions)) == 0
@@ -228,10 +236,42 @@ pub fn Machine.new(take hierarchy: Hierarchy, event_count: Size) -> Machine fail
   Machine { hierarchy, timers, by_event: List.filled(event_count, empty), timeouts: empty }
 }
 
+pub spec fn Machine.event_count(self) -> Int { @by_event.size }
+
+spec fn Machine.rules(self, event: Size?, source: Bit) -> [Rule] {
+  handlers = if event is some(at) { @by_event.get(at) } else { some(@timeouts) }
+  if handlers is some(found) { found.by_source.get(source) else [] } else { [] }
+}
+
+// Whether its only new rule is the source's last for this trigger, has these guards, and enters the
+// target.
+pub spec fn Machine.has_added(
+  self,
+  earlier: Machine,
+  event: Size?,
+  source: Bit,
+  target: Bit,
+  guards: Guards,
+) -> Bool {
+  @rules(event, source).last() is some(rule)
+    and rule.guards == guards
+    and has_bit(rule.modes.set, target)
+    and every trigger: Size?, mode: Bit {
+      @rules(trigger, mode)
+        == earlier.rules(trigger, mode)
+          + if trigger == event and mode == source { [rule] } else { [] }
+    }
+}
+
 // Compiles a transition, which is on a timeout if it has no event. It ranks below those that its
 // source already has.
 pub fn Machine.add(edit self, event: Size?, source: Bit, target: Bit, guards: Guards)
     fails Refusal {
+  claim identical(@hierarchy, old @hierarchy)
+    and identical(@timers, old @timers)
+    and @event_count() == (old self).event_count()
+  claim if succeeds { @has_added(old self, event, source, target, guards) }
+
   if event is none and @hierarchy.nodes[source].timer is none { fail :no_timer }
 
   replaced = @hierarchy.replaced(source, target) else fail :crosses_parts

@@ -116,6 +116,10 @@ fn Numbering.add(edit self, edit hierarchy: Hierarchy, tree: Tree<Mode>, parent:
 // Returns none for a mode that isn't in the tree.
 pub fn Numbering.find(self, mode: Mode) -> Bit? { @bit_by_position[mode.position()] }
 
+pub spec fn Numbering.is_in(self, word: u64, mode: Mode) -> Bool {
+  @bit_by_position.get(mode.position()) is some(some(at)) and has_bit(word, at)
+}
+
 pub fn Numbering.bit_of(self, mode: Mode) -> Bit fails ChartError<Mode> {
   @find(mode) else fail :unknown_mode(mode)
 }
