@@ -2,6 +2,8 @@
 
 pub module
 
+part proofs/modes
+
 import type_parts { Nothing }
 import ./core/bits { bit, word_size }
 import ./core/conditions as condition_set
@@ -60,15 +62,29 @@ pub type Chart<Mode: Enum, Event: Enum, Condition: Enum = Nothing> {
   machine: Machine,
   fingerprint: u64,
 }
+  claim @numbering.describes(@machine.hierarchy)
+    and @numbering.has_all_children(@machine.hierarchy, 0)
+  claim @machine.event_count() == Event.count()
 
 // One running machine. Its two words only make sense for one tree, so it carries that tree's
 // fingerprint, and a chart with another panics instead of misreading them.
 pub type Controller<Mode: Enum> { state: State, fingerprint: u64 }
 
+// Whether the controller's modes obey the tree, and its timers fit those modes. `start` and
+// `restore` only give such controllers, and every other call keeps them so.
+pub spec fn Chart.is_valid(self, controller: Controller<Mode>) -> Bool {
+  @can_run(controller) and @machine.is_valid(controller.state)
+}
+
+// The tree that was compiled, and then each of the trees inside it.
+pub spec fn Chart.subtrees(self) -> [Tree<Mode>] { @numbering.subtrees }
+
 pub fn Chart.compile(
   tree: Tree<Mode>,
   transitions: [Transition<Mode, Event, Condition>],
 ) -> Chart<Mode, Event, Condition> fails ChartError<Mode> {
+  claim if succeeds { identical(result.subtrees().first(), some(tree)) }
+
   if Condition.count() > word_size { fail :too_many_conditions }
 
   (numbering, nesting) = number(tree)
@@ -159,6 +175,8 @@ fn Chart.add_guard(self, edit guards: Guards, guard: Guard<Mode, Condition>)
 // Returns a controller in its first modes, and the step that enters them.
 pub fn Chart.start(self) -> (Controller<Mode>, Step<Mode>) {
   claim never allocates
+  claim @is_valid(result.0) and step.names(result.1, @numbering.modes)
+  claim @machine.is_change(State { active: 0, timers: 0 }, step.change_of(result.1), result.0.state)
 
   state = @machine.start()
   change = Change { exits: 0, entries: state.active }
@@ -182,6 +200,21 @@ pub fn Chart.send(
   require @can_run(controller)
   claim never allocates
   claim terminates
+  claim step.names(result, @numbering.modes)
+
+  // An inner transition takes precedence over an outer one.
+  claim @machine.answers(
+    old controller.state,
+    event.position(),
+    conditions.word,
+    step.change_of(result),
+  )
+
+  // The step's actions are all that happens, to the modes and to their timers.
+  claim if @is_valid(old controller) {
+    @is_valid(controller)
+      and @machine.is_change(old controller.state, step.change_of(result), controller.state)
+  }
 
   step.of(@machine.send(edit controller.state, event.position(), conditions.word), @numbering.modes)
 }
@@ -196,6 +229,7 @@ pub fn Chart.advance(
   perform: fn(Step<Mode>),
 ) {
   require @can_run(controller)
+  claim if @is_valid(old controller) { @is_valid(controller) }
 
   var left: Ticks = ticks
   while @next_timeout(edit controller, edit left, conditions) is some(next) { perform(next) }
@@ -214,6 +248,22 @@ pub fn Chart.next_timeout(
   require @can_run(controller)
   claim never allocates
   claim terminates
+  claim if @is_valid(old controller) { @is_valid(controller) }
+
+  // Either all the ticks come off every running timer, and none runs out.
+  claim if @is_valid(old controller) and result is none {
+    ticks == 0
+      and @machine.is_wait(old controller.state, old ticks, controller.state)
+      and every at in 0..64 { @machine.timer(controller.state, at) != 0 }
+  }
+
+  // Or just enough come off for one to run out, and the step is its timeout.
+  claim if @is_valid(old controller) and result is some(next) {
+    ticks <= old ticks and step.names(next, @numbering.modes) and any due: State {
+      @machine.is_wait(old controller.state, old ticks - ticks, due)
+        and @machine.is_timeout(due, conditions.word, step.change_of(next), controller.state)
+    }
+  }
 
   change = try @machine.next_timeout(edit controller.state, edit ticks, conditions.word)
   step.of(change, @numbering.modes)
@@ -222,12 +272,14 @@ pub fn Chart.next_timeout(
 // How long the caller may sleep if no event comes. Returns none if no timer is running.
 pub fn Chart.ticks_until_timeout(self, controller: Controller<Mode>) -> Ticks? {
   require @can_run(controller)
+  claim if @is_valid(controller) { @machine.is_soonest(controller.state, result) }
 
   @machine.ticks_until_timeout(controller.state)
 }
 
 pub fn Chart.is_active(self, controller: Controller<Mode>, mode: Mode) -> Bool {
   require @can_run(controller)
+  claim result == @numbering.is_in(controller.state.active, mode)
 
   @numbering.find(mode) is some(at) and bits.has(controller.state.active, at)
 }
@@ -235,6 +287,12 @@ pub fn Chart.is_active(self, controller: Controller<Mode>, mode: Mode) -> Bool {
 // Returns none unless the mode's timer is running.
 pub fn Chart.ticks_left(self, controller: Controller<Mode>, mode: Mode) -> Ticks? {
   require @can_run(controller)
+  claim if @numbering.find(mode) is some(at)
+      and @machine.timer(controller.state, at) is some(left) {
+    result is some(ticks) and ticks == left
+  } else {
+    result is none
+  }
 
   @machine.ticks_left(controller.state, try @numbering.find(mode))
 }

@@ -60,3 +60,51 @@ pub fn set_condition(
 
   conditions.set(condition, is_true)
 }
+
+// There are more of these than a chart has room for, so the laws below cover trees of every size.
+pub type Name = Numbered<100>
+pub type LargeChart = Chart<Name, Name, Numbered<64>>
+
+// Exactly one alternative is active, in terms of the caller's own tree and of `is_active`.
+pub proof fn active_modes_obey_the_tree(chart: LargeChart, controller: Controller<Name>, at: Size) {
+  require chart.is_valid(controller), at < chart.subtrees().size
+
+  spec group = chart.subtrees()[at]
+  spec is_on = chart.is_active(controller, group.mode)
+  claim if at == 0 { is_on }
+  claim if is_on and group.kind == :alternatives {
+    any chosen in group.children {
+      every child in group.children {
+        chart.is_active(controller, child.mode) == (child.mode == chosen.mode)
+      }
+    }
+  } else {
+    every child in group.children { chart.is_active(controller, child.mode) == is_on }
+  }
+
+  if is_on and group.kind == :alternatives { modes.an_alternative_is_active(chart, controller, at) }
+}
+
+// A saved controller is always accepted, and comes back exactly as it was.
+pub proof fn restoring_undoes_saving(chart: LargeChart, controller: Controller<Name>) {
+  require chart.is_valid(controller)
+  claim identical(chart.restore(controller.save()), controller)
+}
+
+// The harm to rule out is that a compressor's delay is lost or cut short. Whatever the event, a
+// mode that's still active has at least as long to wait as it had, even if that was 0 ticks.
+pub fn no_event_shortens_a_wait(
+  chart: LargeChart,
+  edit controller: Controller<Name>,
+  event: Name,
+  conditions: Conditions<Numbered<64>>,
+) {
+  proved require chart.is_valid(controller)
+  claim every mode: Name {
+    if chart.ticks_left(old controller, mode) is some(had) and chart.is_active(controller, mode) {
+      chart.ticks_left(controller, mode) is some(left) and left >= had
+    }
+  }
+
+  _ = chart.send(edit controller, event, conditions)
+}

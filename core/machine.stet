@@ -14,6 +14,12 @@ pub data State { active: u64, timers: u64 }
 // The modes that a step left, and those that it entered. A mode that restarted is in both.
 pub data Change { exits: u64, entries: u64 }
 
+pub spec fn Change.is_below(self, size: Int) -> Bool {
+  every mode in 0..64 {
+    if has_bit(@exits | @entries, mode) { mode < size }
+  }
+}
+
 // What a transition asks of a word: the bits that have to be set, and those that have to be clear.
 pub data Test { ones: u64 = 0, zeros: u64 = 0 }
 
@@ -230,6 +236,9 @@ pub type Refusal = crosses_parts | no_timer
 
 pub fn Machine.new(take hierarchy: Hierarchy, event_count: Size) -> Machine fails TooWide {
   proved require hierarchy.is_complete()
+  claim if succeeds {
+    identical(result.hierarchy, old hierarchy) and result.event_count() == event_count
+  }
 
   timers = Timers(hierarchy)
   empty = Handlers { sources: 0, by_source: List.filled(hierarchy.nodes.size, []) }
@@ -301,11 +310,18 @@ pub fn Machine.start(self) -> State {
 }
 
 pub fn Machine.ticks_left(self, state: State, mode: Bit) -> Ticks? {
+  claim if @timer(state, mode) is some(left) {
+    result is some(ticks) and ticks == left
+  } else {
+    result is none
+  }
+
   if has(state.active, mode) { @timers.ticks_left(state.timers, mode) } else { none }
 }
 
 pub fn Machine.send(self, edit state: State, event: Size, conditions: u64) -> Change {
   claim if @is_valid(old state) { @is_valid(state) and @is_change(old state, result, state) }
+  claim result.is_below(@hierarchy.nodes.size)
   claim @answers(old state, event, conditions, result)
 
   @step(edit state, @by_event[event], state.active, conditions)
@@ -338,6 +354,7 @@ pub inline fn Machine.next_timeout(
   conditions: u64,
 ) -> Change? {
   claim ticks <= old ticks
+  claim if result is some(change) { change.is_below(@hierarchy.nodes.size) }
   claim if @is_valid(old state) { @is_valid(state) }
   claim if @is_valid(old state) and result is none {
     ticks == 0
@@ -368,6 +385,7 @@ pub inline fn Machine.next_timeout(
 // Timeouts that are due together get a step each. In a shared step, an inner one would take
 // precedence over an outer one, and the outer would be lost for good.
 fn Machine.deliver_timeout(self, edit state: State, conditions: u64) -> Change {
+  claim result.is_below(@hierarchy.nodes.size)
   claim if @is_valid(old state) {
     @is_valid(state) and @is_timeout(old state, conditions, result, state)
   }
@@ -397,7 +415,7 @@ inline fn Machine.step(
   }
 
   claim if @is_valid(old state) { @is_valid(state) and @is_change(old state, result, state) }
-  claim offer.is_answered_by(result)
+  claim offer.is_answered_by(result) and result.is_below(@hierarchy.nodes.size)
 
   before = state.active
   var waiting = offered & handlers.sources, replaced: u64 = 0
@@ -405,6 +423,10 @@ inline fn Machine.step(
     decreases waiting
     invariant every mode in 0..64 {
       if has_bit(waiting, mode) { has_bit(offered, mode) and has_bit(handlers.sources, mode) }
+    }
+
+    invariant every mode in 0..64 {
+      if has_bit(replaced, mode) { mode < @hierarchy.nodes.size }
     }
 
     invariant @is_partway(old state, replaced, state)

@@ -8,8 +8,22 @@ pub type Action<Mode: Enum> = exit(Mode) | enter(Mode)
 // An iterator over a step's actions. It gives all the exits, from the inside out, and then all the
 // entries, from the outside in. It borrows the chart, but not the controller.
 pub type Step<Mode: Enum> { modes: [Mode], exits: u64, entries: u64 }
+  claim every at in 0..64 {
+    if has_bit(@exits | @entries, at) { at < @modes.size }
+  }
+
+// The actions that it has yet to give.
+pub spec fn change_of<Mode: Enum>(step: Step<Mode>) -> Change {
+  Change { exits: step.exits, entries: step.entries }
+}
+
+pub spec fn names<Mode: Enum>(step: Step<Mode>, modes: [Mode]) -> Bool {
+  identical(step.modes, modes)
+}
 
 pub fn of<Mode: Enum>(change: Change, modes: [Mode]) -> Step<Mode> {
+  proved require change.is_below(modes.size)
+
   Step { modes, exits: change.exits, entries: change.entries }
 }
 
@@ -18,6 +32,21 @@ pub fn Step.is_empty(self) -> Bool { (@exits | @entries) == 0 }
 // A group's bit is below those inside it, so the order of the bits is the order of the actions.
 pub Step<Mode: Enum> is Iterator {
   fn next(edit self) -> Action<Mode>? {
+    // Each call gives the highest exit, or else the lowest entry, and drops just that one.
+    claim identical(@modes, old @modes)
+    claim match result {
+      some(:exit(mode)) => old @exits != 0
+        and identical(mode, @modes[highest(old @exits)])
+        and @exits == old @exits & ~bit(highest(old @exits))
+        and @entries == old @entries
+      some(:enter(mode)) => old @exits == 0
+        and old @entries != 0
+        and identical(mode, @modes[lowest(old @entries)])
+        and @entries == old @entries & ~bit(lowest(old @entries))
+        and @exits == 0
+      none => (old self).is_empty() and @is_empty()
+    }
+
     if @exits != 0 {
       innermost = highest(@exits)
       @exits &= ~bit(innermost)

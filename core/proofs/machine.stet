@@ -27,10 +27,15 @@ proof fn taking_a_rule(
   require rule.is_sound(source, tree, machine.timers), has_bit(start.active, source)
   require machine.is_partway(start, replaced, now), not overlap(region, replaced)
 
+  claim every mode in 0..64 {
+    if has_bit(region, mode) { mode < tree.nodes.size }
+  }
+
   claim machine.is_partway(start, replaced | region, rule.applied_to(now))
 
   unfold machine.is_partway(start, replaced, now)
   unfold rule.is_sound(source, tree, machine.timers)
+  unfold tree.is_region(region)
   if machine.is_valid(start) {
     // The source may have been left by now, but nothing in the rule's region has.
     prove overlap(start.active, region)
