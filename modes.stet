@@ -232,7 +232,11 @@ pub fn Chart.advance(
   claim if @is_valid(old controller) { @is_valid(controller) }
 
   var left: Ticks = ticks
-  while @next_timeout(edit controller, edit left, conditions) is some(next) { perform(next) }
+  while @next_timeout(edit controller, edit left, conditions) is some(next) {
+    decreases (left, @machine.due(controller.state))
+
+    perform(next)
+  }
 }
 
 // Does what `advance` does a timeout at a time, for actions that may fail, send events or change

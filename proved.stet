@@ -1,4 +1,5 @@
 // Laws that take several calls to state. Nothing imports this file, which is here for its proofs.
+import ./core/step as steps { change_of }
 import ./modes { Action, Chart, Conditions, Controller, Enum, Step, Ticks }
 
 pub type Mode = heating | defrosting | resting
@@ -107,4 +108,70 @@ pub fn no_event_shortens_a_wait(
   }
 
   _ = chart.send(edit controller, event, conditions)
+}
+
+pub type Call<M: Enum, E: Enum> =
+  | send(E)
+  | advance(Ticks)
+  | next_timeout(Ticks)
+  | read(M)
+  | restore(u64, u64)
+
+// A controller's whole life. It's started, and then gets any calls in any order.
+fn run<M: Enum, E: Enum, C: Enum>(
+  chart: Chart<M, E, C>,
+  calls: [(Call<M, E>, List<C>)],
+) -> Controller<M> {
+  var (controller, first_step) = chart.start()
+  read_all(first_step)
+  for (call, true_ones) in calls {
+    invariant chart.is_valid(controller)
+
+    conditions = Conditions.of(true_ones)
+    match call {
+      :send(event) => read_all(chart.send(edit controller, event, conditions))
+      :advance(ticks) => chart.advance(edit controller, ticks, conditions, step => read_all(step))
+      :next_timeout(ticks) => {
+        var left: Ticks = ticks
+        if chart.next_timeout(edit controller, edit left, conditions) is some(step) {
+          read_all(step)
+        }
+      }
+      :read(mode) => {
+        _ = (chart.is_active(controller, mode), chart.ticks_left(controller, mode))
+        _ = (chart.ticks_until_timeout(controller), controller.save())
+      }
+      :restore(active, timers) => controller = chart.restore((active, timers)) catch _ { continue }
+    }
+  }
+
+  controller
+}
+
+fn read_all<M: Enum>(step: Step<M>) {
+  for _ in step {
+    decreases change_of(_rest).exits + change_of(_rest).entries
+  }
+}
+
+pub fn run_a_large_chart(
+  chart: LargeChart,
+  calls: [(Call<Name, Name>, List<Numbered<64>>)],
+) -> Controller<Name> {
+  claim never panics
+  claim terminates
+  claim never allocates
+  claim chart.is_valid(result)
+
+  run(chart, calls)
+}
+
+pub fn run_a_chart_of_variants(
+  chart: Chart<Mode, Event, Condition>,
+  calls: [(Call<Mode, Event>, List<Condition>)],
+) -> Controller<Mode> {
+  claim never panics
+  claim terminates
+
+  run(chart, calls)
 }

@@ -258,6 +258,11 @@ pub fn Hierarchy.replaced(self, source: Bit, target: Bit) -> u64? {
 // The first of `modes` that has none of the others inside it.
 pub fn Hierarchy.first_innermost(self, modes: u64) -> Bit {
   require modes != 0
+  proved require every mode in 0..64 {
+    if has_bit(modes, mode) { mode < @nodes.size }
+  }
+
+  claim never panics
   claim has_bit(modes, result)
   claim every mode in 0..64 {
     if has_bit(modes, mode) and @is_within(mode, result) { mode == result }

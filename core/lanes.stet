@@ -87,6 +87,14 @@ pub inline spec fn has_counted(before: u64?, after: u64?, ticks: Int) -> Bool {
   if before is some(left) { after is some(now) and now == left - ticks } else { after is none }
 }
 
+pub spec fn Lanes.none_fell_due(self, before: u64, after: u64) -> Bool {
+  opaque
+
+  every lane: Lane {
+    if @has(lane) and lane.ticks(after) == 0 { lane.ticks(before) == 0 }
+  }
+}
+
 // Whether a bit is in a lane that's running.
 pub spec fn Lanes.is_in_use(self, word: u64, at: Int) -> Bool {
   any lane: Lane {

@@ -5,8 +5,8 @@ import ./bits { Bit, bit, has, overlap }
 import ./hierarchy { Hierarchy, Ticks, replacing_obeys, root }
 import ./lanes as lane_word { has_counted }
 import ./timers {
-  counting_down, running_lanes_are_owned, stopping, Timers, TooWide, active_modes_are_apart,
-  region_is_isolated, replacing_timers,
+  counting_down, due_lane_has_a_mode, fewer_are_due, nothing_starts_due, running_lanes_are_owned,
+  stopping, Timers, TooWide, active_modes_are_apart, region_is_isolated, replacing_timers,
 }
 
 pub data State { active: u64, timers: u64 }
@@ -345,6 +345,9 @@ pub fn Machine.ticks_until_timeout(self, state: State) -> Ticks? {
   Int(@timers.lanes.ticks_until_due(state.timers, u64(Int.max_value())))
 }
 
+// The lanes that are due. As a number, this falls with each timeout until time moves on.
+pub spec fn Machine.due(self, state: State) -> u64 { @timers.lanes.due(state.timers) }
+
 // Spends `ticks` until a timer is due, and delivers that one timeout. Returns none once they're all
 // spent and nothing is due.
 pub inline fn Machine.next_timeout(
@@ -354,6 +357,7 @@ pub inline fn Machine.next_timeout(
   conditions: u64,
 ) -> Change? {
   claim ticks <= old ticks
+  claim result is none or ticks < old ticks or @due(state) < @due(old state)
   claim if result is some(change) { change.is_below(@hierarchy.nodes.size) }
   claim if @is_valid(old state) { @is_valid(state) }
   claim if @is_valid(old state) and result is none {
@@ -379,13 +383,17 @@ pub inline fn Machine.next_timeout(
   }
 
   prove @is_wait(old state, old ticks - ticks, state)
+  prove if @is_valid(state) { @timers.due_modes(state.timers, state.active) != 0 } by {
+    due_lane_has_a_mode(@timers, state.timers, state.active)
+  }
+
   @deliver_timeout(edit state, conditions)
 }
 
 // Timeouts that are due together get a step each. In a shared step, an inner one would take
 // precedence over an outer one, and the outer would be lost for good.
 fn Machine.deliver_timeout(self, edit state: State, conditions: u64) -> Change {
-  claim result.is_below(@hierarchy.nodes.size)
+  claim result.is_below(@hierarchy.nodes.size) and @due(state) < @due(old state)
   claim if @is_valid(old state) {
     @is_valid(state) and @is_timeout(old state, conditions, result, state)
   }
@@ -397,7 +405,10 @@ fn Machine.deliver_timeout(self, edit state: State, conditions: u64) -> Change {
     stopping(@timers, old state.timers, state.active, mode, state.timers)
   }
 
-  @step(edit state, @timeouts, bit(mode), conditions)
+  spec stopped = state.timers
+  change = @step(edit state, @timeouts, bit(mode), conditions)
+  proof fewer_are_due(@timers, mode, old state.timers, stopped, state.timers)
+  change
 }
 
 // Offers a trigger to each of the `offered` modes, from the inside out.
@@ -415,6 +426,7 @@ inline fn Machine.step(
   }
 
   claim if @is_valid(old state) { @is_valid(state) and @is_change(old state, result, state) }
+  claim @timers.lanes.none_fell_due(old state.timers, state.timers)
   claim offer.is_answered_by(result) and result.is_below(@hierarchy.nodes.size)
 
   before = state.active
@@ -429,6 +441,7 @@ inline fn Machine.step(
       if has_bit(replaced, mode) { mode < @hierarchy.nodes.size }
     }
 
+    invariant @timers.lanes.none_fell_due(old state.timers, state.timers)
     invariant @is_partway(old state, replaced, state)
     invariant offer.is_settled_except(waiting, replaced)
     invariant offer.explains_all(replaced, state.active)
@@ -447,6 +460,7 @@ inline fn Machine.step(
 
     proof taking_a_rule(self, rule, source, old state, replaced, state)
     proof explaining_a_rule(offer, @timers, source, rule, replaced, state.active)
+    proof rule_makes_none_due(self, rule, source, old state.timers, state.timers)
     replaced |= rule.modes.clear
     state.active = rule.modes.applied_to(state.active)
     state.timers = rule.timers.applied_to(state.timers)

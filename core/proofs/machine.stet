@@ -150,3 +150,14 @@ proof fn explaining_a_rule(
     }
   }
 }
+
+proof fn rule_makes_none_due(machine: Machine, rule: Rule, source: Bit, start: u64, now: u64) {
+  require rule.is_sound(source, machine.hierarchy, machine.timers),
+    machine.timers.lanes.none_fell_due(start, now)
+  claim machine.timers.lanes.none_fell_due(start, rule.timers.applied_to(now))
+
+  unfold rule.is_sound(source, machine.hierarchy, machine.timers)
+  nothing_starts_due(
+    machine.timers, now, rule.modes.clear, rule.modes.set, rule.timers.clear, rule.timers.set,
+  )
+}

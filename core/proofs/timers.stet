@@ -303,3 +303,67 @@ pub proof fn stopping(timers: Timers, word: u64, active: u64, mode: Bit, after: 
     same_lane_bits(timers, other, after, word)
   }
 }
+
+// A timer that has just started has at least a tick to go, so a transition makes no lane due.
+pub proof fn nothing_starts_due(
+  timers: Timers,
+  word: u64,
+  region: u64,
+  entered: u64,
+  clear: u64,
+  set: u64,
+) {
+  require timers.is_mask(clear, region), timers.have_started(set, entered)
+  require every mode in 0..64 {
+    if has_bit(entered, mode) { has_bit(region, mode) }
+  }
+
+  spec after = (word & ~clear) | set
+  claim timers.lanes.none_fell_due(word, after)
+
+  running_lanes_are_owned(timers, set, entered)
+  unfold timers.are_possible(set, entered)
+  unfold timers.is_mask(clear, region)
+  prove every lane: Lane {
+    if timers.lanes.has(lane) and lane.ticks(after) == 0 { lane.ticks(word) == 0 }
+  } by {
+    if has_bit(clear, lane.bottom) {
+      same_bits_same_ticks(lane, after, set)
+    } else {
+      same_bits_same_ticks(lane, after, word)
+    }
+  }
+}
+
+pub proof fn fewer_are_due(timers: Timers, mode: Bit, word: u64, stopped: u64, after: u64) {
+  require timers.ticks(word, mode) == 0, timers.lanes.none_fell_due(stopped, after)
+  require every at in 0..64 {
+    has_bit(stopped, at) == (has_bit(word, at) and not timers.covers(mode, at))
+  }
+
+  spec were_due = timers.lanes.due(word)
+  spec are_due = timers.lanes.due(after)
+  claim are_due < were_due
+
+  if timers.by_mode[mode] is some(timer) {
+    prove every lane: Lane {
+      if timers.lanes.has(lane) and lane != timer.lane { lane.ticks(stopped) == lane.ticks(word) }
+    } by {
+      same_bits_same_ticks(lane, stopped, word)
+    }
+
+    prove timer.lane.ticks(stopped) is none
+    prove has_bit(were_due, timer.lane.top) and not has_bit(are_due, timer.lane.top)
+    bits.same_bits(are_due & were_due, are_due)
+    prove are_due & were_due == are_due
+  }
+}
+
+pub proof fn due_lane_has_a_mode(timers: Timers, word: u64, active: u64) {
+  require timers.are_possible(word, active), timers.lanes.due(word) != 0
+  claim any mode in 0..64 { has_bit(active, mode) and timers.ticks(word, mode) == 0 }
+
+  prove has_bit(timers.lanes.due(word), lowest(timers.lanes.due(word)))
+
+  running_lanes_are_owned(timers, word, active)
+}
