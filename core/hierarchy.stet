@@ -13,10 +13,13 @@ pub type Kind = alternatives | parallel
 pub type Ticks = Int where it >= 0
 pub type TimerLength = Int where it >= 1
 
+// A Bit in one byte. A larger Node makes each step measurably slower.
+pub type SmallBit = u8 where it < word_size
+
 pub data Node {
   kind: Kind,
   timer: TimerLength?,
-  parent: Bit,  // The root is its own.
+  parent: SmallBit,  // The root is its own.
   ancestors: u64,
   children: u64 = 0,
   descendants: u64 = 0,
@@ -101,7 +104,7 @@ pub fn Hierarchy.add(edit self, kind: Kind, timer: TimerLength?, parent: Bit?) -
     if has(ancestors, outer) { @nodes[outer].descendants |= bit(mode) }
   }
 
-  @nodes.push(Node { kind, timer, parent: parent else root, ancestors })
+  @nodes.push(Node { kind, timer, parent: u8(parent else root), ancestors })
   mode
 }
 
