@@ -40,3 +40,8 @@ pub spec fn overlap(one: u64, other: u64) -> Bool {
 
   any at in 0..64 { has_bit(one, at) and has_bit(other, at) }
 }
+
+pub proof fn clearing_shrinks(word: u64, at: Bit, others: u64) {
+  require has_bit(word, at)
+  claim word & ~bit(at) & ~others <= word & ~bit(at) < word
+}

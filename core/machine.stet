@@ -448,6 +448,9 @@ inline fn Machine.step(
 
     source = @hierarchy.first_innermost(waiting)
     proof taking_a_turn(offer, source, waiting, replaced)
+
+    // The loop ends.
+    proof bits.clearing_shrinks(waiting, source, @hierarchy.nodes[source].ancestors)
     proof unfold offer.choice(source)
     waiting &= ~bit(source)
     rules = handlers.by_source[source]
