@@ -91,7 +91,6 @@ pub fn Hierarchy.add(edit self, kind: Kind, timer: TimerLength?, parent: Bit?) -
 
   spec before = @nodes
   for outer in 0..mode {
-    invariant @nodes.size == mode
     invariant every at in 0..mode {
       @nodes[at]
         == if at < outer and has_bit(ancestors, at) {
@@ -169,13 +168,10 @@ pub fn Hierarchy.configuration_with(self, target: Bit) -> u64 {
   proof lineage_is_a_path(self, target)
   for mode, node in @nodes {
     invariant has_bit(active, target)
+
+    // No group ever has two alternatives, and each that's done has all that it needs.
     invariant @has_none_too_many(active)
     invariant @has_none_missing(active, mode)
-    invariant every inner in 1..@nodes.size {
-      if has_bit(active, inner) and @nodes[inner].parent >= mode {
-        has_bit(@lineage(target), inner)
-      }
-    }
 
     if not has(active, mode) { continue }
     match node.kind {
@@ -248,13 +244,11 @@ pub fn Hierarchy.replaced(self, source: Bit, target: Bit) -> u64? {
       if @is_obeyed_by(active) and has_bit(active, source) { has_bit(active, scope) }
     }
 
-    proof regions_of(self, scope)
     proof children_are_inside(self, scope)
     if @nodes[scope].kind == :alternatives { return @nodes[scope].descendants }
     scope = lowest(path & @nodes[scope].children)
   }
 
-  proof regions_of(self, target)
   bit(target) | @nodes[target].descendants
 }
 

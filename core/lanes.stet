@@ -163,8 +163,6 @@ pub fn Lanes.due(self, word: u64) -> u64 {
     due_is_zero(self, lane, word)
   }
 
-  proof sum_fits(self, word ^ @flags)
-
   // Flipping the flags leaves just the due lanes empty. The sum carries any other bit to its top.
   flipped = word ^ @flags
   ~(((flipped & @below_tops) + @below_tops) | flipped) & @tops
@@ -177,25 +175,12 @@ pub fn Lanes.ticks_until_due(self, word: u64, limit: u64) -> u64 {
   claim result == limit or any each: Lane { @has(each) and each.ticks(word) == result }
 
   var running = word & @flags, soonest = limit
-  prove every each: Lane {
-    if @has(each) { has_bit(@flags, each.bottom) }
-  } by {
-    lane_bits(self, each)
-  }
-
   while running != 0 {
-    invariant every at in 0..64 {
-      if has_bit(running, at) { has_bit(word, at) and has_bit(@flags, at) }
-    }
-
-    invariant soonest <= limit
     invariant every each: Lane {
       if @has(each) and not has_bit(running, each.bottom) and each.ticks(word) is some(left) {
         left >= soonest
       }
     }
-
-    invariant soonest == limit or any each: Lane { @has(each) and each.ticks(word) == soonest }
 
     bottom = lowest(running)
     proof flag_starts_a_lane(self, bottom, word)

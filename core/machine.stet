@@ -382,7 +382,6 @@ pub inline fn Machine.next_timeout(
     if lanes.due(state.timers) == 0 { return none }
   }
 
-  prove @is_wait(old state, old ticks - ticks, state)
   prove if @is_valid(state) { @timers.due_modes(state.timers, state.active) != 0 } by {
     due_lane_has_a_mode(@timers, state.timers, state.active)
   }

@@ -69,7 +69,6 @@ pub fn number<Mode: Enum>(tree: Tree<Mode>) -> (Numbering<Mode>, Hierarchy) fail
     if node.kind == :alternatives { node.children != 0 }
   } by {
     prove numbering.has_child(hierarchy, group, numbering.subtrees[group].children[0])
-    prove any child in 0..64 { has_bit(node.children, child) }
   }
 
   (numbering, hierarchy)

@@ -63,7 +63,6 @@ pub fn Timers.new(hierarchy: Hierarchy) -> Timers fails TooWide {
   var by_mode = List<Timer?>.filled(hierarchy.nodes.size, none)
   var sharers_by_top: [u64; word_size] = [0; word_size]
   for mode, node in hierarchy.nodes {
-    invariant by_mode.size == hierarchy.nodes.size
     invariant every each, slot in by_mode {
       (slot?.length else 0) == if each < mode { hierarchy.nodes[each].timer else 0 } else { 0 }
     }
@@ -72,11 +71,6 @@ pub fn Timers.new(hierarchy: Hierarchy) -> Timers fails TooWide {
       if slot is some(timer) {
         any place, share in shares { has_bit(share.modes, each) and timer.lane == placed[place] }
       }
-    }
-
-    invariant every top in 0..64, each in 0..64 {
-      has_bit(sharers_by_top[top], each)
-        == (each < mode and by_mode[each] is some(timer) and timer.lane.top == top)
     }
 
     length = node.timer else continue
@@ -95,7 +89,6 @@ fn share_lanes(hierarchy: Hierarchy) -> List<Share> {
 
   var needs = List.filled(hierarchy.nodes.size, List<Share>())
   for mode, node in reverse hierarchy.nodes {
-    invariant needs.size == hierarchy.nodes.size
     invariant every group in 0..needs.size {
       every share in needs[group] { all_rivals(hierarchy, share.modes) }
     }
@@ -152,9 +145,6 @@ fn overlay(edit shares: List<Share>, others: [Share]) {
 
   for at, other in others {
     invariant shares.size == max(old shares.size, at)
-    invariant every place, share in shares {
-      share.modes == modes_at(old shares, place) | modes_at(others[..at], place)
-    }
 
     if at < shares.size {
       shares[at].width = max(shares[at].width, other.width)

@@ -27,9 +27,6 @@ proof fn lineage_is_a_path(tree: Hierarchy, target: Bit) {
   if target != root {
     parent_is_next(tree, target)
     lineage_is_a_path(tree, tree.nodes[target].parent)
-    prove tree.lineage(target) == tree.lineage(tree.nodes[target].parent) | bit(target) by {
-      unfold inherits_ancestors(tree.nodes, target)
-    }
   }
 }
 
@@ -52,20 +49,7 @@ proof fn children_are_inside(tree: Hierarchy, group: Bit) {
   spec node = tree.nodes[group]
   claim every child in 0..64 {
     if has_bit(node.children, child) { has_bit(node.descendants, child) }
-  } by {
-    parent_is_next(tree, child)
   }
-}
-
-proof fn regions_of(tree: Hierarchy, scope: Bit) {
-  require scope < tree.nodes.size
-
-  spec node = tree.nodes[scope]
-  claim tree.is_region(bit(scope) | node.descendants)
-  claim if node.kind == :alternatives { tree.is_region(node.descendants) }
-
-  prove tree.is_region_of(scope, bit(scope) | node.descendants)
-  prove if node.kind == :alternatives { tree.is_region_of(scope, node.descendants) }
 }
 
 // A region that's active in two configurations can be copied from one to the other.
@@ -77,7 +61,6 @@ pub proof fn replacing_obeys(tree: Hierarchy, region: u64, active: u64, wanted: 
   spec after = (active & ~region) | (region & wanted)
   claim tree.is_obeyed_by(after)
 
-  unfold tree.is_region(region)
   prove every scope in 0..tree.nodes.size {
     if tree.is_region_of(scope, region) { tree.is_obeyed_by(after) }
   } by {
@@ -131,7 +114,6 @@ pub proof fn rival_is_inactive(tree: Hierarchy, active: u64, mode: Int, rival: I
   require tree.is_obeyed_by(active), has_bit(active, mode), tree.are_rivals(mode, rival)
   claim not has_bit(active, rival)
 
-  unfold tree.are_rivals(mode, rival)
   groups_are_active(tree, active, mode)
   if has_bit(active, rival) { groups_are_active(tree, active, rival) }
 }
@@ -142,8 +124,6 @@ pub proof fn rival_is_in_region(tree: Hierarchy, region: u64, active: u64, mode:
   require has_bit(active, mode), has_bit(region, rival), tree.are_rivals(mode, rival)
   claim has_bit(region, mode)
 
-  unfold tree.is_region(region)
-  unfold tree.are_rivals(mode, rival)
   prove every scope in 0..tree.nodes.size, left in 1..tree.nodes.size, right in 1..tree.nodes.size {
     if tree.is_region_of(scope, region)
         and tree.are_alternatives(left, right)

@@ -9,8 +9,6 @@ proof fn lane_bits(lanes: Lanes, lane: Lane) {
         and has_bit(lanes.tops, at) == (at == lane.top)
     }
   }
-
-  unfold lanes.has(lane)
 }
 
 pub proof fn lanes_are_apart(lanes: Lanes, one: Lane, other: Lane) {
@@ -21,8 +19,6 @@ pub proof fn lanes_are_apart(lanes: Lanes, one: Lane, other: Lane) {
 
   lane_bits(lanes, one)
   lane_bits(lanes, other)
-  prove has_bit(lanes.flags, one.bottom) and has_bit(lanes.flags, other.bottom)
-  prove has_bit(lanes.tops, one.top) and has_bit(lanes.tops, other.top)
 }
 
 pub proof fn same_bits_same_ticks(lane: Lane, one: u64, other: u64) {
@@ -33,9 +29,6 @@ pub proof fn same_bits_same_ticks(lane: Lane, one: u64, other: u64) {
   claim lane.ticks(one) == lane.ticks(other)
 
   bits.same_bits(one & lane.mask(), other & lane.mask())
-  prove one & lane.mask() == other & lane.mask()
-  unfold lane.ticks(one)
-  unfold lane.ticks(other)
 }
 
 proof fn used_bit_is_in_a_lane(lanes: Lanes, at: Bit) {
@@ -46,14 +39,7 @@ proof fn used_bit_is_in_a_lane(lanes: Lanes, at: Bit) {
   if has_bit(lanes.flags, at) {
     flag_starts_a_lane(lanes, at, lanes.flags)
   } else {
-    unfold are_packed(lanes.flags, lanes.tops, lanes.below_tops)
-    prove at > 0 and has_bit(lanes.below_tops, at - 1) and not has_bit(lanes.tops, at - 1) by bits
     used_bit_is_in_a_lane(lanes, at - 1)
-    prove every lane: Lane {
-      if lanes.has(lane) { has_bit(lanes.tops, lane.top) }
-    } by {
-      lane_bits(lanes, lane)
-    }
   }
 }
 
@@ -62,11 +48,6 @@ proof fn top_ends_a_lane(lanes: Lanes, top: Bit) {
   claim any lane: Lane { lanes.has(lane) and lane.top == top }
 
   used_bit_is_in_a_lane(lanes, top)
-  prove every lane: Lane {
-    if lanes.has(lane) and lane.covers(top) { lane.top == top }
-  } by {
-    lane_bits(lanes, lane)
-  }
 }
 
 proof fn adding_packs(lanes: Lanes, lane: Lane) {
@@ -80,13 +61,6 @@ proof fn adding_packs(lanes: Lanes, lane: Lane) {
     if each == lane or lanes.has(each) {
       flags & each.mask() == bit(each.bottom) and tops & each.mask() == bit(each.top)
     }
-  }
-
-  unfold are_packed(lanes.flags, lanes.tops, lanes.below_tops)
-  prove lanes.tops | lanes.below_tops == bit(lane.bottom) - 1 by { cases lane.bottom }
-  if lanes.has(lane) {
-    lane_bits(lanes, lane)
-    prove has_bit(lanes.tops, lane.top)
   }
 
   next_bits_pack(lanes.flags, lanes.tops, lanes.below_tops, bit(lane.bottom), bit(lane.top))
@@ -139,21 +113,11 @@ proof fn flag_starts_a_lane(lanes: Lanes, bottom: Bit, word: u64) {
       and each.ticks(word) == ((word >> bottom) & (tops_above ^ (tops_above -% 1))) >> 1
   }
 
-  unfold are_packed(lanes.flags, lanes.tops, lanes.below_tops)
   prove tops_above != 0 by bits
   top = bottom + tops_above.trailing_zeros()
-  prove bottom < top < 64 by bits
   lane = Lane { bottom, top }
   prove lanes.has(lane) by bits
   prove lane.count(word) == ((word >> bottom) & (tops_above ^ (tops_above -% 1))) >> 1 by bits
-  unfold lane.ticks(word)
-}
-
-proof fn sum_fits(lanes: Lanes, word: u64) {
-  claim (word & lanes.below_tops) + lanes.below_tops <= u64.max_value()
-
-  unfold are_packed(lanes.flags, lanes.tops, lanes.below_tops)
-  prove lanes.below_tops < 1 << 63 by bits
 }
 
 inline spec fn due_mask(lanes: Lanes, word: u64) -> u64 {
@@ -165,12 +129,9 @@ proof fn due_is_zero(lanes: Lanes, lane: Lane, word: u64) {
   require lanes.has(lane)
   claim has_bit(due_mask(lanes, word), lane.top) == (lane.ticks(word) == 0)
 
-  unfold are_packed(lanes.flags, lanes.tops, lanes.below_tops)
-  unfold lanes.has(lane)
   prove has_bit(due_mask(lanes, word), lane.top) == (word & lane.mask() == bit(lane.bottom)) by bits
   prove (word & lane.mask() == bit(lane.bottom))
     == (lane.is_running(word) and lane.count(word) == 0) by bits
-  unfold lane.ticks(word)
 }
 
 // A 1 in the count of each running lane.
@@ -183,18 +144,12 @@ proof fn one_tick_in_lane(lanes: Lanes, lane: Lane, word: u64) {
   claim has_counted(lane.ticks(word), lane.ticks(after), 1)
   claim has_bit(word, lane.bottom) or after & lane.mask() == word & lane.mask()
 
-  unfold are_packed(lanes.flags, lanes.tops, lanes.below_tops)
-  unfold lanes.has(lane)
   no_borrow(lanes, word)
   prove lane.is_running(word) or after & lane.mask() == word & lane.mask() by bits
   prove lane.is_running(after) == lane.is_running(word) by bits
   prove if lane.is_running(word) {
     (after & lane.mask()) + bit(lane.bottom + 1) == word & lane.mask()
   } by bits
-
-  prove if lane.is_running(word) { lane.count(after) + 1 == lane.count(word) } by bits
-  unfold lane.ticks(word)
-  unfold lane.ticks(after)
 }
 
 proof fn one_tick(lanes: Lanes, word: u64) {
@@ -213,7 +168,6 @@ proof fn one_tick(lanes: Lanes, word: u64) {
     }
   }
 
-  prove due_mask(lanes, word) == 0
   prove every lane: Lane {
     if lanes.has(lane) { has_counted(lane.ticks(word), lane.ticks(after), 1) }
   } by {
@@ -234,9 +188,6 @@ proof fn no_borrow(lanes: Lanes, word: u64) {
   spec after = word -% ones(lanes, word)
   claim ones(lanes, word) <= word and after & lanes.flags == word & lanes.flags
   claim (after ^ word) & ~(lanes.tops | lanes.below_tops) == 0
-
-  unfold are_packed(lanes.flags, lanes.tops, lanes.below_tops)
-  prove ones(lanes, word) <= word and after & lanes.flags == word & lanes.flags by bits
 }
 
 proof fn tick_stays_in_lanes(lanes: Lanes, word: u64, at: Bit) {
@@ -250,7 +201,6 @@ proof fn tick_stays_in_lanes(lanes: Lanes, word: u64, at: Bit) {
     if lanes.has(lane) and lane.covers(at) { has_bit(word, lane.bottom) }
   } by {
     one_tick_in_lane(lanes, lane, word)
-    prove has_bit((word -% ones(lanes, word)) & lane.mask(), at) != has_bit(word & lane.mask(), at)
   }
 }
 
@@ -261,8 +211,6 @@ proof fn many_ticks(lanes: Lanes, word: u64, ticks: u64) {
   claim ones(lanes, word) == (word & lanes.flags) << 1
   claim ones(lanes, word) * ticks <= word
     and lanes.have_counted(word, u64(word - ones(lanes, word) * ticks), ticks)
-
-  prove lanes.flags < 1 << 63 by { unfold are_packed(lanes.flags, lanes.tops, lanes.below_tops) }
 
   if ticks > 0 {
     one_tick(lanes, word)

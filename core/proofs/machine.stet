@@ -33,9 +33,6 @@ proof fn taking_a_rule(
 
   claim machine.is_partway(start, replaced | region, rule.applied_to(now))
 
-  unfold machine.is_partway(start, replaced, now)
-  unfold rule.is_sound(source, tree, machine.timers)
-  unfold tree.is_region(region)
   if machine.is_valid(start) {
     // The source may have been left by now, but nothing in the rule's region has.
     prove overlap(start.active, region)
@@ -136,11 +133,8 @@ proof fn explaining_a_rule(
   spec more = replaced | rule.modes.clear
   claim offer.explains_all(more, rule.modes.applied_to(now)) and overlap(rule.modes.clear, more)
 
-  prove rule.modes.set & ~rule.modes.clear == 0 and overlap(rule.modes.clear, more) by {
-    unfold rule.is_sound(source, offer.tree, timers)
-  }
+  prove rule.modes.set & ~rule.modes.clear == 0 and overlap(rule.modes.clear, more)
 
-  unfold offer.explains_all(replaced, now)
   so_far = Change { exits: offer.active & replaced, entries: now & replaced }
   change = Change { exits: offer.active & more, entries: rule.modes.applied_to(now) & more }
   prove change.includes(rule.modes, offer.active)
@@ -156,7 +150,6 @@ proof fn rule_makes_none_due(machine: Machine, rule: Rule, source: Bit, start: u
     machine.timers.lanes.none_fell_due(start, now)
   claim machine.timers.lanes.none_fell_due(start, rule.timers.applied_to(now))
 
-  unfold rule.is_sound(source, machine.hierarchy, machine.timers)
   nothing_starts_due(
     machine.timers, now, rule.modes.clear, rule.modes.set, rule.timers.clear, rule.timers.set,
   )

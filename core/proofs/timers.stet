@@ -38,14 +38,11 @@ proof fn children_are_within(tree: Hierarchy, modes: u64, group: Int) {
   require in_children_from(tree, modes, group, group + 1)
   claim all_within(tree, modes, group)
 
-  unfold in_children_from(tree, modes, group, group + 1)
-  unfold all_within(tree, modes, group)
   prove every mode in 0..64, child in 1..tree.nodes.size {
     if tree.nodes[child].parent == group and tree.is_within(mode, child) {
       tree.is_within(mode, group)
     }
   } by {
-    hierarchy.parent_is_next(tree, child)
     hierarchy.ancestors_nest(tree, mode, child)
   }
 }
@@ -78,14 +75,11 @@ proof fn alternatives_can_share(tree: Hierarchy, mode: Bit, theirs: u64, ours: u
   claim all_rivals(tree, theirs | ours)
   claim in_children_from(tree, theirs | ours, parent, mode)
 
-  unfold all_within(tree, ours, mode)
-  unfold in_children_from(tree, theirs, parent, mode + 1)
-  prove every one in 0..64, other in 0..64, child in mode + 1..tree.nodes.size {
-    if has_bit(ours, one) and tree.nodes[child].parent == parent and tree.is_within(other, child) {
-      tree.are_rivals(one, other) and tree.are_rivals(other, one)
+  // Each of theirs is in a later child, and those are all alternatives to this one.
+  prove every child in mode + 1..tree.nodes.size {
+    if tree.nodes[child].parent == parent {
+      tree.are_alternatives(mode, child) and tree.are_alternatives(child, mode)
     }
-  } by {
-    prove tree.are_alternatives(mode, child) and tree.are_alternatives(child, mode)
   }
 }
 
@@ -119,12 +113,6 @@ proof fn starting(timers: Timers, modes: u64, word: u64) {
     if has_bit(modes, mode) and slot is some(timer) { timer.lane.ticks(word) == timer.length }
   } by {
     if slot is some(timer) {
-      prove every other in 0..64, at in 0..64 {
-        if has_bit(modes, other) and timers.covers(other, at) and timer.lane.covers(at) {
-          timers.covers(mode, at) and other == mode
-        }
-      }
-
       same_bits_same_ticks(timer.lane, word, timer.lane.started(timer.length))
     }
   }
@@ -143,14 +131,7 @@ proof fn allowing(timers: Timers, word: u64, active: u64, allowed: u64) {
 
   claim timers.are_possible(word, active) == (word & ~allowed == 0)
 
-  unfold timers.are_apart(active)
-  unfold timers.are_possible(word, active)
   bits.same_bits(word & ~allowed, 0)
-  prove every mode, slot in timers.by_mode {
-    if slot is some(timer) and timers.ticks(word, mode) is not none {
-      timers.covers(mode, timer.lane.bottom) and has_bit(word, timer.lane.bottom)
-    }
-  }
 }
 
 // Clearing a region's lanes and starting some of its timers leaves the timers outside it alone.
@@ -185,10 +166,7 @@ pub proof fn replacing_timers(
 
   claim timers.are_possible(after, (active & ~region) | entered)
 
-  unfold timers.are_possible(word, active)
   unfold timers.are_possible(set, entered)
-  unfold timers.is_mask(clear, region)
-  unfold timers.is_isolated(region, active)
   prove every mode in 0..64 {
     if has_bit(entered, mode) { timers.ticks(after, mode) == timers.ticks(set, mode) }
   } by {
@@ -253,11 +231,6 @@ pub proof fn counting_down(timers: Timers, word: u64, active: u64, after: u64, t
   }
 
   claim if timers.are_possible(word, active) { timers.are_possible(after, active) }
-
-  if timers.are_possible(word, active) {
-    running_lanes_are_owned(timers, word, active)
-    unfold timers.are_possible(word, active)
-  }
 }
 
 pub proof fn running_lanes_are_owned(timers: Timers, word: u64, active: u64) {
@@ -275,9 +248,6 @@ pub proof fn running_lanes_are_owned(timers: Timers, word: u64, active: u64) {
   claim (word == 0) == every mode in 0..64 {
     if has_bit(active, mode) { timers.ticks(word, mode) is none }
   }
-
-  unfold timers.are_possible(word, active)
-  bits.same_bits(word, 0)
 }
 
 pub proof fn stopping(timers: Timers, word: u64, active: u64, mode: Bit, after: u64) {
@@ -293,8 +263,6 @@ pub proof fn stopping(timers: Timers, word: u64, active: u64, mode: Bit, after: 
     }
   }
 
-  unfold timers.are_possible(word, active)
-  unfold timers.are_apart(active)
   prove every other in 0..64 {
     if other != mode and has_bit(active, other) {
       timers.ticks(after, other) == timers.ticks(word, other)
@@ -322,8 +290,6 @@ pub proof fn nothing_starts_due(
   claim timers.lanes.none_fell_due(word, after)
 
   running_lanes_are_owned(timers, set, entered)
-  unfold timers.are_possible(set, entered)
-  unfold timers.is_mask(clear, region)
   prove every lane: Lane {
     if timers.lanes.has(lane) and lane.ticks(after) == 0 { lane.ticks(word) == 0 }
   } by {
@@ -362,8 +328,6 @@ pub proof fn fewer_are_due(timers: Timers, mode: Bit, word: u64, stopped: u64, a
 pub proof fn due_lane_has_a_mode(timers: Timers, word: u64, active: u64) {
   require timers.are_possible(word, active), timers.lanes.due(word) != 0
   claim any mode in 0..64 { has_bit(active, mode) and timers.ticks(word, mode) == 0 }
-
-  prove has_bit(timers.lanes.due(word), lowest(timers.lanes.due(word)))
 
   running_lanes_are_owned(timers, word, active)
 }
