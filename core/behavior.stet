@@ -1,0 +1,145 @@
+// How a machine has to behave. These are the terms that its claims are written in.
+part of machine
+
+pub spec fn Machine.is_valid(self, state: State) -> Bool {
+  @hierarchy.is_obeyed_by(state.active) and @timers.are_possible(state.timers, state.active)
+}
+
+// The ticks that a mode's timer has left, or none if it isn't running.
+pub spec fn Machine.timer(self, state: State, mode: Int) -> u64? {
+  if has_bit(state.active, mode) { @timers.ticks(state.timers, mode) } else { none }
+}
+
+// Whether `change` is all that happened between two states. An entry starts a mode's timer, an exit
+// cancels it, and every other timer is as it was.
+pub spec fn Machine.is_change(self, before: State, change: Change, after: State) -> Bool {
+  every mode in 0..64 {
+    was_active = has_bit(before.active, mode)
+    is_active = has_bit(after.active, mode)
+    if has_bit(change.entries, mode) {
+      is_active
+        and was_active == has_bit(change.exits, mode)
+        and @timer(after, mode) == @timers.length(mode)
+    } else if has_bit(change.exits, mode) {
+      was_active and not is_active
+    } else {
+      is_active == was_active and @timer(after, mode) == @timer(before, mode)
+    }
+  }
+}
+
+// A trigger that's offered to some of the active modes.
+spec data Offer { tree: Hierarchy, handlers: Handlers, offered: u64, active: u64, conditions: u64 }
+
+// The first of a mode's rules whose guards pass.
+spec fn Offer.choice(self, source: Int) -> Rule? {
+  opaque
+
+  if not has_bit(@offered, source) or source >= @handlers.by_source.size { return none }
+  @handlers.by_source[source].first_where(rule => rule.guards.pass(@active, @conditions))
+}
+
+// A mode only gets a turn if no mode inside it has a transition that's enabled.
+spec fn Offer.gives_turn_to(self, source: Int) -> Bool {
+  every inner, node in @tree.nodes {
+    if has_bit(node.ancestors, source) { @choice(inner) is none }
+  }
+}
+
+// Whether `mode` is in a region that `change` replaced, just as a mode that had a turn chose.
+spec fn Offer.explains(self, change: Change, mode: Int) -> Bool {
+  any source in 0..64 {
+    @choice(source) is some(rule)
+      and @gives_turn_to(source)
+      and has_bit(rule.modes.clear, mode)
+      and change.includes(rule.modes, @active)
+  }
+}
+
+spec fn Change.includes(self, update: Update, active: u64) -> Bool {
+  opaque
+
+  @exits & update.clear == active & update.clear and @entries & update.clear == update.set
+}
+
+// Each exit and entry comes from a mode that had a turn. And each of those has its transition
+// taken, or else loses to another that replaces some of the same modes.
+spec fn Offer.is_answered_by(self, change: Change) -> Bool {
+  (every mode in 0..64 {
+    if has_bit(change.exits | change.entries, mode) { @explains(change, mode) }
+  })
+    and every source in 0..64 {
+      if @choice(source) is some(rule) and @gives_turn_to(source) {
+        any mode in 0..64 { has_bit(rule.modes.clear, mode) and @explains(change, mode) }
+      }
+    }
+}
+
+// Whether `change` answers an event with inner transitions taking precedence over outer ones.
+pub spec fn Machine.answers(
+  self,
+  state: State,
+  event: Int,
+  conditions: u64,
+  change: Change,
+) -> Bool {
+  @by_event.get(event) is some(handlers)
+    and Offer {
+      tree: @hierarchy,
+      handlers,
+      offered: state.active,
+      active: state.active,
+      conditions,
+    }.is_answered_by(change)
+}
+
+// Whether `ticks` have come off every running timer, and nothing else has changed.
+pub spec fn Machine.is_wait(self, before: State, ticks: Int, after: State) -> Bool {
+  after.active == before.active and every mode in 0..64 {
+    has_counted(@timer(before, mode), @timer(after, mode), ticks)
+  }
+}
+
+// Whether one timer that had run out was stopped, and its mode alone was offered the timeout. No
+// mode inside that one had a timer that had run out too.
+pub spec fn Machine.is_timeout(
+  self,
+  before: State,
+  conditions: u64,
+  change: Change,
+  after: State,
+) -> Bool {
+  opaque
+
+  any mode: Bit, stopped: State {
+    @timer(before, mode) == 0
+      and (every inner in 0..64 {
+        if @hierarchy.is_within(inner, mode) and @timer(before, inner) == 0 { inner == mode }
+      })
+      and @is_stop(before, mode, stopped)
+      and @is_change(stopped, change, after)
+      and Offer {
+        tree: @hierarchy,
+        handlers: @timeouts,
+        offered: bit(mode),
+        active: before.active,
+        conditions,
+      }.is_answered_by(change)
+  }
+}
+
+spec fn Machine.is_stop(self, before: State, mode: Int, after: State) -> Bool {
+  after.active == before.active and @timer(after, mode) is none and every other in 0..64 {
+    other == mode or @timer(after, other) == @timer(before, other)
+  }
+}
+
+// Whether `ticks` is the least that any running timer has left, or none if there's no such timer.
+pub spec fn Machine.is_soonest(self, state: State, ticks: Int?) -> Bool {
+  (every mode in 0..64 {
+    if @timer(state, mode) is some(left) { ticks is some(least) and least <= left }
+  })
+    and if ticks is some(least) {
+      any mode in 0..64 { @timer(state, mode) is some(left) and left == least }
+    }
+}
