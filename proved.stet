@@ -1,5 +1,5 @@
 // Laws that take several calls to state. Nothing imports this file, which is here for its proofs.
-import ./core/step as steps { change_of }
+import ./core/step as steps { change_of, is_readable }
 import ./modes { Action, Chart, Conditions, Controller, Enum, Step, Ticks }
 
 pub type Mode = heating | defrosting | resting
@@ -149,7 +149,11 @@ fn run<M: Enum, E: Enum, C: Enum>(
 }
 
 fn read_all<M: Enum>(step: Step<M>) {
+  proved require is_readable(step)
+  claim never panics
+
   for _ in step {
+    invariant is_readable(_rest)
     decreases change_of(_rest).exits + change_of(_rest).entries
   }
 }

@@ -66,8 +66,8 @@ pub spec fn Hierarchy.extends(self, earlier: Hierarchy) -> Bool {
 }
 
 // It has a root, and every group of alternatives has one to start in.
-pub spec fn Hierarchy.is_complete(self) -> Bool {
-  @nodes.size > 0 and every node in @nodes { node.kind == :parallel or node.children != 0 }
+pub fn Hierarchy.is_complete(self) -> Bool {
+  @nodes.size > 0 and @nodes.all(node => node.kind == :parallel or node.children != 0)
 }
 
 // Gives a mode the next bit, or returns none if the word is full. Only the root has no parent.
@@ -255,11 +255,6 @@ pub fn Hierarchy.replaced(self, source: Bit, target: Bit) -> u64? {
 // The first of `modes` that has none of the others inside it.
 pub fn Hierarchy.first_innermost(self, modes: u64) -> Bit {
   require modes != 0
-  proved require every mode in 0..64 {
-    if has_bit(modes, mode) { mode < @nodes.size }
-  }
-
-  claim never panics
   claim has_bit(modes, result)
   claim every mode in 0..64 {
     if has_bit(modes, mode) and @is_within(mode, result) { mode == result }

@@ -125,12 +125,10 @@ pub fn Lanes.add(edit self, width: Int) -> Lane {
 }
 
 // Takes `ticks` off every running lane. None may have fewer left, or it would borrow from the next.
-pub fn Lanes.count_down(self, word: u64, ticks: u64) -> u64 {
-  proved require @all_last(word, ticks)
-  claim never panics
-  claim @have_counted(word, result, ticks)
+pub inline fn Lanes.count_down(self, word: u64, ticks: u64) -> u64 {
+  claim if @all_last(word, ticks) { @have_counted(word, result, ticks) }
 
-  proof many_ticks(self, word, ticks)
+  proof if @all_last(word, ticks) { many_ticks(self, word, ticks) }
   word - ((word & @flags) << 1) * ticks
 }
 

@@ -102,7 +102,7 @@ pub type Machine {
 pub type Refusal = crosses_parts | no_timer
 
 pub fn Machine.new(take hierarchy: Hierarchy, event_count: Size) -> Machine fails TooWide {
-  proved require hierarchy.is_complete()
+  require hierarchy.is_complete()
   claim if succeeds {
     identical(result.hierarchy, old hierarchy) and result.event_count() == event_count
   }

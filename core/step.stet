@@ -8,22 +8,22 @@ pub type Action<Mode: Enum> = exit(Mode) | enter(Mode)
 // An iterator over a step's actions. It gives all the exits, from the inside out, and then all the
 // entries, from the outside in. It borrows the chart, but not the controller.
 pub type Step<Mode: Enum> { modes: [Mode], exits: u64, entries: u64 }
-  claim every at in 0..64 {
-    if has_bit(@exits | @entries, at) { at < @modes.size }
-  }
 
 // The actions that it has yet to give.
 pub spec fn change_of<Mode: Enum>(step: Step<Mode>) -> Change {
   Change { exits: step.exits, entries: step.entries }
 }
 
+// Whether it reads its actions' modes from this list, which has one for each of its bits.
 pub spec fn names<Mode: Enum>(step: Step<Mode>, modes: [Mode]) -> Bool {
-  identical(step.modes, modes)
+  identical(step.modes, modes) and is_readable(step)
+}
+
+pub spec fn is_readable<Mode: Enum>(step: Step<Mode>) -> Bool {
+  change_of(step).is_below(step.modes.size)
 }
 
 pub fn of<Mode: Enum>(change: Change, modes: [Mode]) -> Step<Mode> {
-  proved require change.is_below(modes.size)
-
   Step { modes, exits: change.exits, entries: change.entries }
 }
 

@@ -244,8 +244,6 @@ fn Timers.union(self, modes: u64, bits_of: fn(Timer) -> u64) -> u64 {
 }
 
 pub fn Timers.stopped(self, word: u64, mode: Bit) -> u64 {
-  proved require @length(mode) is not none
-  claim never panics
   claim every at in 0..64 {
     has_bit(result, at) == (has_bit(word, at) and not @covers(mode, at))
   }

@@ -1,0 +1,21 @@
+#!/bin/sh
+# Runs README.md's example in a project of its own, as a user would.
+set -eu
+
+package=$PWD
+folder=$(mktemp -d)
+trap 'rm -rf "$folder"' EXIT
+
+stet new "$folder/user" tool empty
+cd "$folder/user"
+rm -f src/main.tests
+stet add "$package" acme/modes
+sed -n '/^```stet$/,/^```$/p' "$package/README.md" | grep -v '^```' > src/main.stet
+test "$(stet run src/main.stet)" = "$(printf 'valve reversed\ncompressor on\nvalve back')"
+
+# A `proved require` on any `pub fn` here, even in core/, makes every user redo our proofs.
+stet prove > proved.txt 2>&1
+if grep '^Proved' proved.txt; then
+  echo "a program with no claims of its own had to prove the package's" >&2
+  exit 1
+fi
