@@ -69,18 +69,25 @@ spec fn Offer.is_settled_except(self, waiting: u64, replaced: u64) -> Bool {
   }
 }
 
+// Whether `source` had a turn, and its whole region is among the `replaced` modes, as it chose.
+spec fn Offer.has_taken(self, source: Int, replaced: u64, now: u64) -> Bool {
+  opaque
+
+  @choice(source) is some(rule)
+    and @gives_turn_to(source)
+    and rule.modes.clear & ~replaced == 0
+    and Change { exits: @active & replaced, entries: now & replaced }.includes(rule.modes, @active)
+}
+
 spec fn Offer.explains_all(self, replaced: u64, now: u64) -> Bool {
   opaque
 
-  change = Change { exits: @active & replaced, entries: now & replaced }
   every mode in 0..64 {
     if has_bit(replaced, mode) {
       any source in 0..64 {
-        @choice(source) is some(rule)
-          and @gives_turn_to(source)
+        @has_taken(source, replaced, now)
+          and @choice(source) is some(rule)
           and has_bit(rule.modes.clear, mode)
-          and change.includes(rule.modes, @active)
-          and rule.modes.clear & ~replaced == 0
       }
     }
   }
@@ -135,14 +142,32 @@ proof fn explaining_a_rule(
 
   prove rule.modes.set & ~rule.modes.clear == 0 and overlap(rule.modes.clear, more)
 
-  so_far = Change { exits: offer.active & replaced, entries: now & replaced }
-  change = Change { exits: offer.active & more, entries: rule.modes.applied_to(now) & more }
-  prove change.includes(rule.modes, offer.active)
-  prove every update: Update {
-    if update.clear & ~replaced == 0 and so_far.includes(update, offer.active) {
-      update.clear & ~more == 0 and change.includes(update, offer.active)
+  after = rule.modes.applied_to(now)
+  prove offer.has_taken(source, more, after)
+
+  // The regions don't overlap, so this rule undoes nothing that an earlier one did.
+  prove every earlier in 0..64 {
+    if offer.has_taken(earlier, replaced, now) { offer.has_taken(earlier, more, after) }
+  } by {
+    unfold offer.has_taken(earlier, replaced, now)
+    unfold offer.has_taken(earlier, more, after)
+    if offer.choice(earlier) is some(taken) {
+      update_survives(taken.modes, rule.modes, offer.active, replaced, now)
     }
   }
+
+  unfold offer.explains_all(replaced, now)
+}
+
+proof fn update_survives(earlier: Update, later: Update, active: u64, replaced: u64, now: u64) {
+  require earlier.clear & ~replaced == 0, later.clear & replaced == 0, later.set & ~later.clear == 0
+  require Change { exits: active & replaced, entries: now & replaced }.includes(earlier, active)
+
+  spec more = replaced | later.clear
+  claim earlier.clear & ~more == 0
+  claim Change { exits: active & more, entries: later.applied_to(now) & more }.includes(
+    earlier, active,
+  ) by bits
 }
 
 proof fn rule_makes_none_due(machine: Machine, rule: Rule, source: Bit, start: u64, now: u64) {
