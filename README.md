@@ -1,6 +1,6 @@
 # modes
 
-A Stet package for nested and parallel state machines. A controller is two integers: one has a bit for each active mode, and the other has its timers, counting down side by side. Transitions are compiled to test, clear and set masks, and each event returns its exit and entry actions in order, without allocating.
+A Stet package for nested and parallel state machines. A controller's state is two integers: one has a bit for each active mode, and the other has its timers, counting down side by side. Transitions are compiled to test, clear and set masks, and each event returns its exit and entry actions in order, without allocating.
 
 ## Using it
 Add the package with `stet add PATH/TO/THIS/FOLDER acme/modes`, under any scope that you like. Modes, events and conditions are your own variants.
@@ -84,22 +84,30 @@ bench/main.stet times a chart of 64 modes, with nine parallel parts and nine run
 |-|-:|
 | An event that's ignored | 1 ns |
 | An event that moves one part | 6 ns |
-| An event that moves all nine | 33 ns |
-| A tick, with a timeout every sixth | 8 ns |
-| Compiling the chart | 26 µs |
+| An event that moves all nine | 35 ns |
+| A tick, with a timeout every sixth | 9 ns |
+| Compiling the chart | 27 µs |
 
 ## What's proved, and what's tested
-These are proved, for the variants in proved.stet:
-- No exit follows an entry in a step.
-- Starting, sending an event, letting time pass, reading the actions and restoring never allocate, apart from what your own closure does.
-- `send` and `next_timeout` never loop forever.
-- If `restore` accepts two words, the controller has exactly those words.
+### Proved
+These hold for every chart that compiles, with a controller that it started or restored. They're proved for the types in proved.stet, which allow any tree of up to 64 modes, 100 events and 64 conditions. core/behavior.stet defines the claims' terms.
+- **Each active group of alternatives has exactly one active mode.** An active parallel group has all of its parts, and nothing is active inside a mode that isn't. That's in terms of your own Tree and `is_active`.
+- **An inner transition takes precedence over an outer one.** Each exit and entry comes from the first enabled transition of a mode that has no enabled one inside it. Each such transition is taken, unless it clashes with one that is.
+- **Exits come before entries.** A mode is left before the group around it, and entered after it. No mode changes without an action.
+- **Leaving a mode cancels its timer, and no other.** Entering one starts its timer in full. A transition leaves every other timer as it was, even one with 0 ticks left.
+- **`next_timeout` delivers each timeout on time.** The ticks that it uses come off every running timer, and it stops at the first that runs out. That timer is then spent, and none inside its mode was waiting. `ticks_until_timeout` gives the least time that any has left.
+- **A compiled transition has the guards that you wrote,** on any of the 64 conditions, and enters its target.
+- **`restore` accepts exactly the words that obey the chart:** the modes follow the first rule above, and only active modes have timers, none with more than its length. A saved controller comes back as it was.
+- **A running controller never panics, loops forever or allocates,** whatever events, ticks and saved words it's given. That includes `advance` and reading the actions, but not what your own closure does.
 
-The rest is only tested, by examples and by running random charts of up to 64 modes against a plain statechart (tests/plain.tests):
-- Each active group of alternatives has exactly one active mode.
-- An inner transition takes precedence over an outer one.
-- A step exits and enters the right modes, from the inside out and then from the outside in.
-- Leaving a mode cancels its timer without touching any other, and timers run out on time however ticks are batched.
-- A saved controller is always accepted by `restore`, and carries on where it was.
+### Checked at run time
+- Each call that takes a controller checks that it came from a chart with the same tree, and panics if not. That compares 64-bit hashes, so it catches a mistake, but not two trees that were made to collide.
+- `compile` checks that each timer was given a lane that's wide enough. It isn't proved to end, or not to panic.
+- An `Enum` that you write by hand has to give each value its own position, below its count. One that's out of range may panic.
 
-Nothing proves that a call can't panic. Indexes and arithmetic that aren't proved safe are checked at run time.
+### Only tested
+These are tested by examples, and by running random charts against a plain statechart (tests/plain.tests). Those have up to 64 modes, 64 conditions and timers of up to 63 bits, and get events between timeouts.
+- `leaf`, `one_of` and `all_of` build the right Tree. `compile` accepts the descriptions that it should, gives the right error for the others, and adds every transition, in order.
+- Which groups a transition leaves on the way to its target, and that a group starts in its first alternative.
+- The order among parallel parts: which wins a clash, whose actions come first, and whose timeout goes first in a tie.
+- `advance` hands over every timeout's step, with the same result however the ticks are batched.
