@@ -167,8 +167,6 @@ pub fn Hierarchy.configuration_with(self, target: Bit) -> u64 {
   var active = @lineage(target)
   proof lineage_is_a_path(self, target)
   for mode, node in @nodes {
-    invariant has_bit(active, target)
-
     // No group ever has two alternatives, and each that's done has all that it needs.
     invariant @has_none_too_many(active)
     invariant @has_none_missing(active, mode)

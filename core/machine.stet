@@ -325,5 +325,6 @@ inline fn Machine.step(
     state.timers = rule.timers.applied_to(state.timers)
   }
 
+  proof all_have_had_turns(offer, replaced, state.active)  // No mode is waiting now.
   Change { exits: before & replaced, entries: state.active & replaced }
 }

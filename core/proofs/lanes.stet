@@ -18,7 +18,6 @@ pub proof fn lanes_are_apart(lanes: Lanes, one: Lane, other: Lane) {
   claim one == other or one.top < other.bottom or other.top < one.bottom
 
   lane_bits(lanes, one)
-  lane_bits(lanes, other)
 }
 
 pub proof fn same_bits_same_ticks(lane: Lane, one: u64, other: u64) {

@@ -149,8 +149,6 @@ proof fn explaining_a_rule(
   prove every earlier in 0..64 {
     if offer.has_taken(earlier, replaced, now) { offer.has_taken(earlier, more, after) }
   } by {
-    unfold offer.has_taken(earlier, replaced, now)
-    unfold offer.has_taken(earlier, more, after)
     if offer.choice(earlier) is some(taken) {
       update_survives(taken.modes, rule.modes, offer.active, replaced, now)
     }
@@ -168,6 +166,19 @@ proof fn update_survives(earlier: Update, later: Update, active: u64, replaced: 
   claim Change { exits: active & more, entries: later.applied_to(now) & more }.includes(
     earlier, active,
   ) by bits
+}
+
+proof fn all_have_had_turns(offer: Offer, replaced: u64, now: u64) {
+  require offer.handlers.by_source.size == offer.tree.nodes.size
+  require offer.is_settled_except(0, replaced), offer.explains_all(replaced, now)
+
+  spec change = Change { exits: offer.active & replaced, entries: now & replaced }
+  claim offer.is_answered_by(change)
+
+  // Both halves of the claim only need an explanation for some mode that was replaced.
+  prove every mode in 0..64 {
+    if has_bit(replaced, mode) { offer.explains(change, mode) }
+  }
 }
 
 proof fn rule_makes_none_due(machine: Machine, rule: Rule, source: Bit, start: u64, now: u64) {
