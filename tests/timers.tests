@@ -41,6 +41,12 @@ test "entering a mode starts its timer, and leaving it cancels only that one" {
   expect timers(chart, controller) == "off=7"
 }
 
+test "every kind of mode may have a timer" {
+  tree: Tree<Mode> = one_of(:pump, [all_of(:on, [leaf(:heating, timer: 3)], timer: 2)], timer: 1)
+  chart = Chart<Mode, Event>.compile(tree, [])
+  expect timers(chart, chart.start().0) == "pump=1 on=2 heating=3"
+}
+
 test "timers that run together may take 64 bits, and no more" {
   most = (1 << 31) - 1
   var tree: Tree<Mode> = all_of(:on, [leaf(:heating, timer: most), leaf(:resting, timer: most)])
