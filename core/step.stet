@@ -34,6 +34,7 @@ pub Step<Mode: Enum> is Iterator {
   fn next(edit self) -> Action<Mode>? {
     // Each call gives the highest exit, or else the lowest entry, and drops just that one.
     claim identical(@modes, old @modes)
+    claim (result is none) == (old self).is_empty()
     claim match result {
       some(:exit(mode)) => old @exits != 0
         and identical(mode, @modes[highest(old @exits)])
@@ -44,7 +45,7 @@ pub Step<Mode: Enum> is Iterator {
         and identical(mode, @modes[lowest(old @entries)])
         and @entries == old @entries & ~bit(lowest(old @entries))
         and @exits == 0
-      none => (old self).is_empty() and @is_empty()
+      none => old @exits == 0 and old @entries == 0 and @exits == 0 and @entries == 0
     }
 
     if @exits != 0 {

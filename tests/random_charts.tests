@@ -152,6 +152,8 @@ fn parent_of(tree: Tree<Mode>, mode: Mode) -> Mode? {
 // Acts as the caller's equipment, which is switched only by actions. Nothing may be switched on or
 // off twice, or be on at any moment while the group around it is off.
 fn perform(edit on: Set<Mode>, tree: Tree<Mode>, step: Step<Mode>) {
+  expect step.is_empty() == step.list().is_empty()
+
   var has_entered = false
   for action in step {
     match action {
