@@ -1,6 +1,6 @@
 // A plain statechart that walks its tree, and keeps a Set of modes and a Map of timers. It shares
 // the package's description types, but none of its code.
-import modes { Action, Transition, Tree, Trigger }
+import modes { Action, ChartError, Transition, Tree, Trigger }
 import ./helpers { Numbered }
 
 pub type Mode = Numbered<64>
@@ -122,6 +122,56 @@ fn entering(tree: Tree<Mode>, target: Mode) -> List<Mode> {
     )
   }
 }
+
+// All that's wrong with a description. `compile` may name any of them.
+pub fn problems(tree: Tree<Mode>, rows: [Row]) -> List<ChartError<Mode>> {
+  var found = List<ChartError<Mode>>(), seen = Set<Mode>(), timed = Set<Mode>()
+  for each in subtrees(tree) {
+    if seen.has(each.mode) { found.push(:repeated_mode(each.mode)) }
+    if each.kind == :alternatives and each.children.is_empty() {
+      found.push(:no_alternatives(each.mode))
+    }
+
+    seen.add(each.mode)
+    if each.timer is not none { timed.add(each.mode) }
+  }
+
+  // A lane has a flag, and a bit for each place that its longest timer reaches.
+  var bits = most_at_once(tree, 1)
+  for place in 0..63 { bits += most_at_once(tree, 1 << place) }
+  if bits > 64 { found.push(:timers_too_wide(bits)) }
+
+  for row in rows {
+    var named: List<Mode> = [row.from, row.to]
+    for guard in row.when {
+      if guard is :active(mode) | :inactive(mode) { named.push(mode) }
+    }
+
+    for mode in named {
+      if not seen.has(mode) { found.push(:unknown_mode(mode)) }
+    }
+
+    if row.on == :timeout and not timed.has(row.from) { found.push(:no_timer(row.from)) }
+    if crosses_parts(tree, row) { found.push(:crosses_parts(row.from, row.to)) }
+  }
+
+  found
+}
+
+// How many timers of at least this length can be running together.
+fn most_at_once(tree: Tree<Mode>, length: Int) -> Int {
+  counts = tree.children.map(child => most_at_once(child, length))
+  inside = if tree.kind == :parallel { counts.sum() } else { counts.max() else 0 }
+  if (tree.timer else 0) >= length { inside + 1 } else { inside }
+}
+
+pub fn crosses_parts(tree: Tree<Mode>, row: Row) -> Bool {
+  if tree.mode == row.from or tree.mode == row.to { return false }
+  inner = tree.children.first_where(child => holds(child, row.from) and holds(child, row.to))
+  if inner is some(child) { crosses_parts(child, row) } else { tree.kind == :parallel }
+}
+
+fn subtrees(tree: Tree<Mode>) -> List<Tree<Mode>> { [tree] + tree.children.flat_map(subtrees) }
 
 pub fn holds(tree: Tree<Mode>, mode: Mode) -> Bool {
   tree.mode == mode or tree.children.any(child => holds(child, mode))

@@ -1,8 +1,9 @@
 // Runs random charts of up to 64 modes, against the plain version and against the rules themselves.
 import modes { Action, Chart, Conditions, Controller, Guard, Step, Ticks, Tree, leaf }
 import random { Rng }
-import ./plain { Condition, Event, Mode, Plain, Row, holds, outer_first }
+import ./plain { Condition, Event, Mode, Plain, Row, crosses_parts, holds, outer_first, problems }
 
+const all_modes: List<Mode> = List.filled_by(64, number => Mode { number })
 const all_conditions: List<Condition> = List.filled_by(64, number => Condition { number })
 
 // Timers are short, so that they often run out together, and few enough to fit side by side.
@@ -33,23 +34,21 @@ fn random_guard(edit rng: Rng, names: [Mode]) -> Guard<Mode, Condition> {
 
 fn random_facts(edit rng: Rng) -> List<Condition> { rng.sample(all_conditions, rng.below(65)) }
 
-fn crosses_parts(tree: Tree<Mode>, row: Row) -> Bool {
-  if tree.mode == row.from or tree.mode == row.to { return false }
-  inner = tree.children.first_where(child => holds(child, row.from) and holds(child, row.to))
-  if inner is some(child) { crosses_parts(child, row) } else { tree.kind == :parallel }
-}
-
-fn random_description(edit rng: Rng) -> (Tree<Mode>, List<Row>) {
-  size = pick(edit rng, [1, 4, 8, 8, 16, 16, 32, 64])
-  names = rng.sample(List.filled_by(64, number => Mode { number }), size)
-  timed = rng.sample(names, min(size, 16))
-  tree = random_tree(edit rng, names, timed)
-  rows = List.filled_by(3 * size, _ => Row {
+fn random_row(edit rng: Rng, names: [Mode]) -> Row {
+  Row {
     from: pick(edit rng, names),
     on: if rng.below(3) == 0 { :timeout } else { :event(pick(edit rng, Event.all)) },
     to: pick(edit rng, names),
     when: List.filled_by(rng.below(3), _ => random_guard(edit rng, names)),
-  })
+  }
+}
+
+fn random_description(edit rng: Rng) -> (Tree<Mode>, List<Row>) {
+  size = pick(edit rng, [1, 4, 8, 8, 16, 16, 32, 64])
+  names = rng.sample(all_modes, size)
+  timed = rng.sample(names, min(size, 16))
+  tree = random_tree(edit rng, names, timed)
+  rows = List.filled_by(3 * size, _ => random_row(edit rng, names))
 
   (
     tree,
@@ -105,11 +104,13 @@ fn set_some_timers(edit rng: Rng, edit tree: Tree<Mode>, length: Int) {
   for edit child in tree.children { set_some_timers(edit rng, edit child, length) }
 }
 
+fn random_length(edit rng: Rng) -> Int { max(1, Int(rng.next() >> (1 + rng.below(63)))) }
+
 // Tries timers of up to 63 bits, and keeps those that the word has room for.
 fn lengthen_timers(edit rng: Rng, edit tree: Tree<Mode>) {
   for _ in 0..8 {
     var longer = copy tree
-    length = max(1, Int(rng.next() >> (1 + rng.below(63))))
+    length = random_length(edit rng)
     set_some_timers(edit rng, edit longer, length)
     _ = Chart<Mode, Event, Condition>.compile(longer, []) catch :timers_too_wide(_) { continue }
     tree = longer
@@ -141,6 +142,50 @@ test "events between timeouts agree with the plain version, with timers of any l
 
     controller = chart.restore(controller.save())
     expect_agreement(chart, controller, plain)
+  }
+}
+
+// Makes a change somewhere in the tree, which may or may not be a mistake.
+fn disturb(edit rng: Rng, edit tree: Tree<Mode>) {
+  if not tree.children.is_empty() and rng.below(4) > 0 {
+    at = rng.below(tree.children.size)
+    disturb(edit rng, edit tree.children[at])
+    return
+  }
+
+  match rng.below(4) {
+    0 => tree.mode = pick(edit rng, all_modes)
+    1 => tree.kind = if tree.kind == :parallel { :alternatives } else { :parallel }
+    2 => tree.timer = none
+    else => tree.timer = random_length(edit rng)
+  }
+}
+
+fn expect_right_verdict(tree: Tree<Mode>, rows: [Row]) {
+  expected = problems(tree, rows)
+  _ = Chart<Mode, Event, Condition>.compile(tree, rows) catch problem {
+    expect expected.has(problem)
+    return
+  }
+
+  expect expected == []
+}
+
+test "compile accepts every sound description, and names a real problem in any other" (seed: u32) {
+  var rng = random.new(seed), tree = random_description(edit rng).0
+  names = outer_first(tree)
+  for _ in 0..8 { expect_right_verdict(tree, [random_row(edit rng, names)]) }
+
+  var disturbed = copy tree
+  for _ in 0..4 {
+    disturb(edit rng, edit disturbed)
+    expect_right_verdict(disturbed, [random_row(edit rng, names)])
+  }
+
+  for _ in 0..4 {
+    length = random_length(edit rng)
+    set_some_timers(edit rng, edit tree, length)
+    expect_right_verdict(tree, [])
   }
 }
 
