@@ -20,5 +20,6 @@ SPEC.md leaves these open. Each says what the package does today.
 - An inner transition that's enabled holds back the outer ones, even if it then loses to a transition in an earlier parallel part.
 - A mode that's left out of the tree is never active, so several models of a product can share one Mode type.
 - A controller that's handed to a chart with another tree, or other timer lengths, panics at once and is left unchanged. For that it holds a 64-bit hash of its tree in memory, beside its two words. The hash isn't saved.
+- The layout of the saved words doesn't change between versions of this package, since callers have stored them.
 - A timeout that takes no transition still gives a step, which is empty.
 - Between calls of `next_timeout`, a timer may have 0 ticks left. It's delivered before more time passes, unless its mode is left first.

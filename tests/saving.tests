@@ -1,7 +1,7 @@
 import modes { Chart, Conditions, RestoreError, Ticks, Transition, Tree, all_of, leaf, one_of }
 import ./helpers { actions }
 
-type Mode = on | cycle | heating | defrosting | resting
+type Mode = on | cycle | heating | defrosting | resting | fan | valve
 type Event = go | stop
 type Row = Transition<Mode, Event>
 
@@ -20,6 +20,32 @@ fn compile() -> Chart<Mode, Event> {
 // Callers have stored these numbers, so a change to the layout would break their controllers.
 test "the saved words keep their layout" {
   expect compile().start().0.save() == (0b10111, 0b10_1_010_1)
+}
+
+// Lanes of one width could swap places unnoticed, and each mode would get another's time.
+test "stored words give each mode its own timer, even among lanes of one width" {
+  tree: Tree<Mode> = all_of(
+    :on,
+    [
+      one_of(
+        :cycle,
+        [
+          leaf(:heating, timer: 7),
+          all_of(:defrosting, [leaf(:fan, timer: 7), leaf(:valve, timer: 7)], timer: 7),
+        ],
+        timer: 15,
+      ),
+      leaf(:resting, timer: 7),
+    ],
+    timer: 7,
+  )
+
+  chart = Chart<Mode, Event>.compile(tree, [])
+  heating = chart.restore((0b1000111, 0b001_1_000_0_000_0_011_1_101_1_0010_1))
+  expect Mode.all.map(mode => chart.ticks_left(heating, mode)) == [1, 2, 3, none, 5, none, none]
+
+  defrosting = chart.restore((0b1111011, 0b001_1_100_1_110_1_111_1_101_1_0010_1))
+  expect Mode.all.map(mode => chart.ticks_left(defrosting, mode)) == [1, 2, none, 4, 5, 6, 7]
 }
 
 test "a controller that's saved between two timeouts of one tick still gets the second" {
