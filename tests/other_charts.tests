@@ -52,6 +52,13 @@ test "every call refuses a controller from a chart with another tree" {
   expect (stop.kind, stop.file) == ("Requires", "tests/other_charts.tests")
 }
 
+test "a chart tells timer lengths apart by any one bit" {
+  longest = Int.max_value()
+  chart = Chart<Mode, Event>.compile(leaf(:delayed, timer: longest), [])
+  other = Chart<Mode, Event>.compile(leaf(:delayed, timer: longest - (1 << each(0..63))), [])
+  expect not other.can_run(chart.start().0)
+}
+
 test "a chart with the same tree runs a controller by its own transitions" {
   var controller = Chart<Mode, Event>.compile(tree, []).start().0
   other = Chart<Mode, Event>.compile(tree, [
