@@ -231,9 +231,19 @@ pub fn Chart.advance(
   require @can_run(controller)
   claim if @is_valid(old controller) { @is_valid(controller) }
 
+  // It leaves no timeout waiting. If there's none to deliver, all the ticks come off every timer.
+  claim if @is_valid(old controller) { @machine.outlasts(controller.state, 0) }
+  claim if @is_valid(old controller) and @machine.outlasts(old controller.state, ticks) {
+    @machine.is_wait(old controller.state, ticks, controller.state)
+  }
+
   var left: Ticks = ticks
   while @next_timeout(edit controller, edit left, conditions) is some(next) {
     decreases (left, @machine.due(controller.state))
+    invariant if @is_valid(old controller) { @is_valid(controller) }
+    invariant if @is_valid(old controller) and @machine.outlasts(old controller.state, ticks) {
+      left == ticks and controller.state == old controller.state
+    }
 
     perform(next)
   }

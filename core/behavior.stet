@@ -100,6 +100,13 @@ pub spec fn Machine.is_wait(self, before: State, ticks: Int, after: State) -> Bo
   }
 }
 
+// Whether every running timer has more than `ticks` left.
+pub spec fn Machine.outlasts(self, state: State, ticks: Int) -> Bool {
+  every mode in 0..64 {
+    if @timer(state, mode) is some(left) { left > ticks }
+  }
+}
+
 // Whether one timer that had run out was stopped, and its mode alone was offered the timeout. No
 // mode inside that one had a timer that had run out too.
 pub spec fn Machine.is_timeout(

@@ -145,6 +145,32 @@ test "events between timeouts agree with the plain version, with timers of any l
   }
 }
 
+test "one long advance gives the same steps as the waits that it adds up" (seed: u32) {
+  var rng = random.new(seed)
+  var (tree, rows) = random_description(edit rng)
+  lengthen_timers(edit rng, edit tree)
+  chart = Chart<Mode, Event, Condition>.compile(tree, rows)
+  var plain = Plain { tree, rows }, controller = chart.start().0
+  _ = plain.start()
+
+  for _ in 0..10 {
+    facts = random_facts(edit rng)
+    var steps = List<List<Action<Mode>>>(), expected = List<List<Action<Mode>>>(), ticks = 0
+
+    // No wait goes past a timeout, since a short timer that restarts could fill a long one.
+    for _ in 0..rng.below(6) {
+      soonest = plain.timers.values().min() else Int.max_value()
+      var wait = min(pick(edit rng, [soonest, soonest, soonest / 2]), Int.max_value() - ticks)
+      ticks += wait
+      while plain.next_timeout(edit wait, facts) is some(actions) { expected.push(actions) }
+    }
+
+    chart.advance(edit controller, ticks, Conditions.of(facts), step => steps.push(step.list()))
+    expect steps == expected
+    expect_agreement(chart, controller, plain)
+  }
+}
+
 // Makes a change somewhere in the tree, which may or may not be a mistake.
 fn disturb(edit rng: Rng, edit tree: Tree<Mode>) {
   if not tree.children.is_empty() and rng.below(4) > 0 {
