@@ -214,10 +214,38 @@ spec fn Hierarchy.is_region_of(self, scope: Int, modes: u64) -> Bool {
     }
 }
 
+// A transition picks an alternative in each group of them around its target, except where one
+// alternative holds both of its ends.
+pub spec fn Hierarchy.picks_in(self, group: Int, source: Int, target: Int) -> Bool {
+  0 <= group < @nodes.size
+    and @nodes[group].kind == :alternatives
+    and @is_inside(target, group)
+    and every inner in 0..64 {
+      not (@is_inside(inner, group) and @is_within(source, inner) and @is_within(target, inner))
+    }
+}
+
+pub inline spec fn Hierarchy.is_inside(self, mode: Int, group: Int) -> Bool {
+  0 <= mode < @nodes.size and has_bit(@nodes[mode].ancestors, group)
+}
+
+// Whether `modes` has all that a transition may disturb, and nothing else. That's its target, and
+// what's inside the target or a group that it picks in.
+pub spec fn Hierarchy.is_reach(self, modes: u64, source: Int, target: Int) -> Bool {
+  opaque
+
+  every mode in 0..64 {
+    has_bit(modes, mode)
+      == (@is_within(mode, target)
+        or any group in 0..64 { @is_inside(mode, group) and @picks_in(group, source, target) })
+  }
+}
+
 // The modes that a transition replaces: it exits those that are active, and enters no others.
 // Returns none if it goes from one part of a parallel group to another.
 pub fn Hierarchy.replaced(self, source: Bit, target: Bit) -> u64? {
   require source < @nodes.size, target < @nodes.size
+  claim if result is some(modes) { @is_reach(modes, source, target) }
   claim if result is some(modes) { @is_region(modes) and has_bit(modes, target) }
   claim if result is some(modes) {
     every active: u64 {
@@ -236,17 +264,20 @@ pub fn Hierarchy.replaced(self, source: Bit, target: Bit) -> u64? {
     groups_are_active(self, active, source)
   }
 
+  proof nothing_is_picked_outside(self, scope, source, target)
   while scope != target {
-    invariant @is_within(target, scope)
+    invariant @is_within(target, scope) and @is_frontier(scope, source, target)
     invariant every active: u64 {
       if @is_obeyed_by(active) and has_bit(active, source) { has_bit(active, scope) }
     }
 
     proof children_are_inside(self, scope)
+    proof going_down(self, scope, source, target)
     if @nodes[scope].kind == :alternatives { return @nodes[scope].descendants }
     scope = lowest(path & @nodes[scope].children)
   }
 
+  proof arriving(self, source, target)
   bit(target) | @nodes[target].descendants
 }
 

@@ -119,8 +119,8 @@ spec fn Machine.rules(self, event: Size?, source: Bit) -> [Rule] {
   if handlers is some(found) { found.by_source.get(source) else [] } else { [] }
 }
 
-// Whether its only new rule is the source's last for this trigger, has these guards, and enters the
-// target.
+// Whether its only new rule is the source's last for this trigger, has these guards, replaces no
+// more and no less than it should, and enters the target.
 pub spec fn Machine.has_added(
   self,
   earlier: Machine,
@@ -131,6 +131,7 @@ pub spec fn Machine.has_added(
 ) -> Bool {
   @rules(event, source).last() is some(rule)
     and rule.guards == guards
+    and @hierarchy.is_reach(rule.modes.clear, source, target)
     and has_bit(rule.modes.set, target)
     and every trigger: Size?, mode: Bit {
       @rules(trigger, mode)

@@ -154,3 +154,56 @@ pub proof fn inside_is_inside(tree: Hierarchy, group: Int) {
     ancestors_nest(tree, mode, middle)
   }
 }
+
+// On its way down to the target, a transition has picked in no group before `scope`, and no mode
+// inside `scope` holds both of its ends.
+spec fn Hierarchy.is_frontier(self, scope: Int, source: Int, target: Int) -> Bool {
+  opaque
+
+  (every group in 0..scope { not @picks_in(group, source, target) })
+    and every inner in scope + 1..64 {
+      not (@is_within(source, inner) and @is_within(target, inner))
+    }
+}
+
+proof fn nothing_is_picked_outside(tree: Hierarchy, scope: Bit, source: Bit, target: Bit) {
+  require tree.is_within(source, scope), tree.is_within(target, scope)
+  require every inner in scope + 1..64 {
+    not (tree.is_within(source, inner) and tree.is_within(target, inner))
+  }
+
+  claim tree.is_frontier(scope, source, target)
+
+  ancestors_nest(tree, target, scope)
+}
+
+proof fn going_down(tree: Hierarchy, scope: Bit, source: Bit, target: Bit) {
+  require tree.is_inside(target, scope), tree.is_frontier(scope, source, target)
+
+  spec node = tree.nodes[scope]
+  claim if node.kind == :alternatives { tree.is_reach(node.descendants, source, target) }
+  claim every child in 0..64 {
+    if node.kind == :parallel and has_bit(node.children, child) and tree.is_within(target, child) {
+      tree.is_frontier(child, source, target)
+    }
+  } by {
+    parent_is_next(tree, child)
+    ancestors_nest(tree, target, child)
+  }
+
+  unfold tree.is_frontier(scope, source, target)
+  inside_is_inside(tree, scope)
+  if node.kind == :alternatives {
+    prove tree.picks_in(scope, source, target)
+    prove every group in 0..64 {
+      if tree.picks_in(group, source, target) { tree.is_within(group, scope) }
+    } by {
+      ancestors_nest(tree, target, group)
+    }
+  }
+}
+
+proof fn arriving(tree: Hierarchy, source: Bit, target: Bit) {
+  require target < tree.nodes.size, tree.is_frontier(target, source, target)
+  claim tree.is_reach(bit(target) | tree.nodes[target].descendants, source, target)
+}
