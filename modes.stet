@@ -177,6 +177,7 @@ pub fn Chart.start(self) -> (Controller<Mode>, Step<Mode>) {
   claim never allocates
   claim @is_valid(result.0) and step.names(result.1, @numbering.modes)
   claim @machine.is_change(State { active: 0, timers: 0 }, step.change_of(result.1), result.0.state)
+  claim @machine.hierarchy.takes_defaults(result.0.state.active, hierarchy.root)
 
   state = @machine.start()
   change = Change { exits: 0, entries: state.active }

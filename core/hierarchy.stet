@@ -159,10 +159,18 @@ pub inline spec fn Hierarchy.is_alternative(self, mode: Int) -> Bool {
   @nodes[@nodes[mode].parent].kind == :alternatives
 }
 
+// Whether each alternative among `modes` holds the target, or else is the first in its group.
+pub spec fn Hierarchy.takes_defaults(self, modes: u64, target: Int) -> Bool {
+  every mode in 1..@nodes.size, earlier in 1..mode {
+    if has_bit(modes, mode) and @are_alternatives(mode, earlier) { @is_within(target, mode) }
+  }
+}
+
 // The configuration that has `target`, and the first alternative wherever that leaves a choice.
 pub fn Hierarchy.configuration_with(self, target: Bit) -> u64 {
   require target < @nodes.size
   claim has_bit(result, target) and @is_obeyed_by(result)
+  claim @takes_defaults(result, target)
 
   var active = @lineage(target)
   proof lineage_is_a_path(self, target)
@@ -170,6 +178,7 @@ pub fn Hierarchy.configuration_with(self, target: Bit) -> u64 {
     // No group ever has two alternatives, and each that's done has all that it needs.
     invariant @has_none_too_many(active)
     invariant @has_none_missing(active, mode)
+    invariant @takes_defaults(active, target)
 
     if not has(active, mode) { continue }
     match node.kind {

@@ -120,7 +120,7 @@ spec fn Machine.rules(self, event: Size?, source: Bit) -> [Rule] {
 }
 
 // Whether its only new rule is the source's last for this trigger, has these guards, replaces no
-// more and no less than it should, and enters the target.
+// more and no less than it should, and enters the target and otherwise first alternatives.
 pub spec fn Machine.has_added(
   self,
   earlier: Machine,
@@ -133,6 +133,7 @@ pub spec fn Machine.has_added(
     and rule.guards == guards
     and @hierarchy.is_reach(rule.modes.clear, source, target)
     and has_bit(rule.modes.set, target)
+    and @hierarchy.takes_defaults(rule.modes.set, target)
     and every trigger: Size?, mode: Bit {
       @rules(trigger, mode)
         == earlier.rules(trigger, mode)
@@ -171,6 +172,7 @@ pub fn Machine.add(edit self, event: Size?, source: Bit, target: Bit, guards: Gu
 
 pub fn Machine.start(self) -> State {
   claim @is_valid(result) and @timers.have_started(result.timers, result.active)
+  claim @hierarchy.takes_defaults(result.active, root)
 
   active = @hierarchy.configuration_with(root)
   proof active_modes_are_apart(@timers, @hierarchy, active, active)
