@@ -2,10 +2,10 @@
 
 pub module
 
-part proofs/modes
+part core/compiled, proofs/modes
 
 import type_parts { Nothing }
-import ./core/bits { bit, word_size }
+import ./core/bits { Bit, bit, word_size }
 import ./core/conditions as condition_set
 import ./core/description
 import ./core/enum
@@ -84,6 +84,7 @@ pub fn Chart.compile(
   transitions: [Transition<Mode, Event, Condition>],
 ) -> Chart<Mode, Event, Condition> fails ChartError<Mode> {
   claim if succeeds { identical(result.subtrees().first(), some(tree)) }
+  claim if succeeds { result.has_compiled(transitions, transitions.size) }
 
   if Condition.count() > word_size { fail :too_many_conditions }
 
@@ -91,21 +92,20 @@ pub fn Chart.compile(
   fingerprint = numbering.fingerprint(nesting)
   machine = Machine(nesting, Event.count()) catch wide { fail :timers_too_wide(wide.bits) }
   var chart = Chart<Mode, Event, Condition> { numbering, machine, fingerprint }
-  for transition in transitions { chart.add(transition) }
+  for done, transition in transitions {
+    invariant chart.has_compiled(transitions, done)
+
+    spec earlier = chart
+    chart.add(transition)
+    proof compiling_one_more(earlier, chart, transitions, done)
+  }
+
   chart
 }
 
 fn Chart.add(edit self, transition: Transition<Mode, Event, Condition>) fails ChartError<Mode> {
   claim identical(@numbering, old @numbering)
-  claim if succeeds {
-    @numbering.find(transition.from) is some(from)
-      and @numbering.find(transition.to) is some(to)
-      and any compiled: Guards {
-        trigger: Size? = if transition.on is :event(each) { each.position() } else { none }
-        @machine.has_added(old @machine, trigger, from, to, compiled)
-          and (old self).mean_the_same(compiled, transition.when)
-      }
-  }
+  claim if succeeds { @has_added(old self, transition) }
 
   source = @numbering.bit_of(transition.from)
   target = @numbering.bit_of(transition.to)
@@ -119,35 +119,12 @@ fn Chart.add(edit self, transition: Transition<Mode, Event, Condition>) fails Ch
   }
 }
 
-spec fn Chart.passes(
-  self,
-  guard: Guard<Mode, Condition>,
-  active: u64,
-  conditions: Conditions<Condition>,
-) -> Bool {
-  opaque
-
-  match guard {
-    :holds(condition) => conditions.has(condition)
-    :unless(condition) => not conditions.has(condition)
-    :active(mode) => @numbering.is_in(active, mode)
-    :inactive(mode) => not @numbering.is_in(active, mode)
-  }
-}
-
-spec fn Chart.mean_the_same(self, guards: Guards, when: [Guard<Mode, Condition>]) -> Bool {
-  every active: u64, conditions: Conditions<Condition> {
-    guards.pass(active, conditions.word)
-      == every guard in when { @passes(guard, active, conditions) }
-  }
-}
-
 fn Chart.compile_guards(self, when: [Guard<Mode, Condition>]) -> Guards fails ChartError<Mode> {
-  claim if succeeds { @mean_the_same(result, when) }
+  claim if succeeds { mean_the_same(@numbering, result, when) }
 
   var guards = Guards {}
   for done, guard in when {
-    invariant @mean_the_same(guards, when[..done])
+    invariant mean_the_same(@numbering, guards, when[..done])
 
     @add_guard(edit guards, guard)
   }
@@ -160,7 +137,8 @@ fn Chart.add_guard(self, edit guards: Guards, guard: Guard<Mode, Condition>)
   claim if succeeds {
     every active: u64, conditions: Conditions<Condition> {
       guards.pass(active, conditions.word)
-        == ((old guards).pass(active, conditions.word) and @passes(guard, active, conditions))
+        == ((old guards).pass(active, conditions.word)
+          and passes(@numbering, guard, active, conditions))
     }
   }
 

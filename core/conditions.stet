@@ -5,8 +5,9 @@ import ./enum { Enum }
 // The conditions that are true. Their type may have up to 64 cases.
 pub type Conditions<Condition: Enum> { pub readonly word: u64 }
 
+// It leaves out a `position` that panics, as Nothing's does, so that it always has an answer.
 pub spec fn Conditions.has(self, condition: Condition) -> Bool {
-  has_bit(@word, condition.position())
+  if condition.position() returns at { has_bit(@word, at) }
 }
 
 pub fn Conditions.of(true_ones: [Condition]) -> Conditions<Condition> {

@@ -107,6 +107,10 @@ pub fn Machine.new(take hierarchy: Hierarchy, event_count: Size) -> Machine fail
     identical(result.hierarchy, old hierarchy) and result.event_count() == event_count
   }
 
+  claim if succeeds {
+    every event: Size?, source: Bit { result.rule_count(event, source) == 0 }
+  }
+
   timers = Timers(hierarchy)
   empty = Handlers { sources: 0, by_source: List.filled(hierarchy.nodes.size, []) }
   Machine { hierarchy, timers, by_event: List.filled(event_count, empty), timeouts: empty }
@@ -119,26 +123,34 @@ spec fn Machine.rules(self, event: Size?, source: Bit) -> [Rule] {
   if handlers is some(found) { found.by_source.get(source) else [] } else { [] }
 }
 
-// Whether its only new rule is the source's last for this trigger, has these guards, replaces no
-// more and no less than it should, and enters the target and otherwise first alternatives.
-pub spec fn Machine.has_added(
+pub spec fn Machine.rule_count(self, event: Size?, source: Bit) -> Int {
+  @rules(event, source).size
+}
+
+// Whether the source's rule of this rank has these guards, replaces no more and no less than it
+// should, and enters the target and otherwise first alternatives.
+pub spec fn Machine.has_rule(
   self,
-  earlier: Machine,
   event: Size?,
   source: Bit,
+  rank: Int,
   target: Bit,
   guards: Guards,
 ) -> Bool {
-  @rules(event, source).last() is some(rule)
+  @rules(event, source).get(rank) is some(rule)
     and rule.guards == guards
     and @hierarchy.is_reach(rule.modes.clear, source, target)
     and has_bit(rule.modes.set, target)
     and @hierarchy.takes_defaults(rule.modes.set, target)
-    and every trigger: Size?, mode: Bit {
-      @rules(trigger, mode)
-        == earlier.rules(trigger, mode)
-          + if trigger == event and mode == source { [rule] } else { [] }
-    }
+}
+
+// Whether its only new rule is the source's last for this trigger.
+pub spec fn Machine.has_added(self, earlier: Machine, event: Size?, source: Bit) -> Bool {
+  @rules(event, source).last() is some(rule) and every trigger: Size?, mode: Bit {
+    @rules(trigger, mode)
+      == earlier.rules(trigger, mode)
+        + if trigger == event and mode == source { [rule] } else { [] }
+  }
 }
 
 // Compiles a transition, which is on a timeout if it has no event. It ranks below those that its
@@ -148,7 +160,10 @@ pub fn Machine.add(edit self, event: Size?, source: Bit, target: Bit, guards: Gu
   claim identical(@hierarchy, old @hierarchy)
     and identical(@timers, old @timers)
     and @event_count() == (old self).event_count()
-  claim if succeeds { @has_added(old self, event, source, target, guards) }
+  claim if succeeds { @has_added(old self, event, source) }
+  claim if succeeds {
+    @has_rule(event, source, (old self).rule_count(event, source), target, guards)
+  }
 
   if event is none and @hierarchy.nodes[source].timer is none { fail :no_timer }
 

@@ -1,4 +1,4 @@
-// What the laws in proved.stet need to know about a chart's private tables.
+// Lemmas about a chart's private tables, for `compile` and for the laws in proved.stet.
 part of modes
 
 pub proof fn an_alternative_is_active<Mode: Enum, Event: Enum, Condition: Enum>(
@@ -20,4 +20,51 @@ pub proof fn an_alternative_is_active<Mode: Enum, Event: Enum, Condition: Enum>(
   chosen = bits.lowest(active & node.children)
   prove chart.numbering.is_in(active, chart.subtrees()[chosen].mode)
   unfold numbering.is_child(chart.subtrees()[chosen], group)
+}
+
+proof fn compiling_one_more<Mode: Enum, Event: Enum, Condition: Enum>(
+  earlier: Chart<Mode, Event, Condition>,
+  chart: Chart<Mode, Event, Condition>,
+  transitions: [Transition<Mode, Event, Condition>],
+  done: Size,
+) {
+  require done < transitions.size, earlier.has_compiled(transitions, done)
+  require chart.has_added(earlier, transitions[done])
+  claim chart.has_compiled(transitions, done + 1)
+
+  unfold earlier.has_compiled(transitions, done)
+  prove chart.has_in_order(transitions, done)
+  prove every at in 0..done { chart.has_in_order(transitions, at) } by {
+    kept = transitions[at]
+    prove earlier.has_in_order(transitions, at)
+    unfold earlier.has_in_order(transitions, at)
+    if earlier.numbering.find(kept.from) is some(source) {
+      rank = earlier.count_from(transitions[..at], event_of(kept.on), source)
+      adding_keeps_rules(earlier, chart, transitions[done], kept, rank)
+    }
+  }
+
+  prove every event: Size?, source: Bit {
+    chart.machine.rule_count(event, source)
+      == chart.count_from(transitions[..done + 1], event, source)
+  }
+}
+
+proof fn adding_keeps_rules<Mode: Enum, Event: Enum, Condition: Enum>(
+  earlier: Chart<Mode, Event, Condition>,
+  chart: Chart<Mode, Event, Condition>,
+  added: Transition<Mode, Event, Condition>,
+  kept: Transition<Mode, Event, Condition>,
+  rank: Int,
+) {
+  require chart.has_added(earlier, added), earlier.has_rule(kept, rank)
+  claim chart.has_rule(kept, rank)
+
+  unfold earlier.has_rule(kept, rank)
+  event = event_of(kept.on)
+  prove every from: Bit, to: Bit, guards: Guards {
+    if earlier.machine.has_rule(event, from, rank, to, guards) {
+      chart.machine.has_rule(event, from, rank, to, guards)
+    }
+  }
 }

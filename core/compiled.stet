@@ -1,0 +1,98 @@
+// How a chart has to match the transitions that its caller wrote. These are the terms that the
+// claims on `compile` are written in.
+part of modes
+
+// Its rules are the first `done` transitions and no others, each in the order that it's written.
+spec fn Chart.has_compiled(
+  self,
+  transitions: [Transition<Mode, Event, Condition>],
+  done: Int,
+) -> Bool {
+  opaque
+
+  0 <= done <= transitions.size
+    and (every event: Size?, source: Bit {
+      @machine.rule_count(event, source) == @count_from(transitions[..done], event, source)
+    })
+    and every at in 0..done { @has_in_order(transitions, at) }
+}
+
+// A transition's rule ranks just below those written before it with the same trigger and source.
+spec fn Chart.has_in_order(
+  self,
+  transitions: [Transition<Mode, Event, Condition>],
+  at: Int,
+) -> Bool {
+  opaque
+
+  transitions.get(at) is some(transition)
+    and @numbering.find(transition.from) is some(source)
+    and @has_rule(transition, @count_from(transitions[..at], event_of(transition.on), source))
+}
+
+spec fn Chart.count_from(
+  self,
+  transitions: [Transition<Mode, Event, Condition>],
+  event: Size?,
+  source: Bit,
+) -> Int {
+  transitions.count(each => event_of(each.on) == event and @numbering.find(each.from) == source)
+}
+
+spec fn event_of<Event: Enum>(trigger: Trigger<Event>) -> Size? {
+  if trigger is :event(event) { event.position() } else { none }
+}
+
+spec fn Chart.has_rule(self, transition: Transition<Mode, Event, Condition>, rank: Int) -> Bool {
+  opaque
+
+  @numbering.find(transition.from) is some(from)
+    and @numbering.find(transition.to) is some(to)
+    and any guards: Guards {
+      @machine.has_rule(event_of(transition.on), from, rank, to, guards)
+        and mean_the_same(@numbering, guards, transition.when)
+    }
+}
+
+// Whether its only new rule is for this transition, and ranks last.
+spec fn Chart.has_added(
+  self,
+  earlier: Chart<Mode, Event, Condition>,
+  transition: Transition<Mode, Event, Condition>,
+) -> Bool {
+  event = event_of(transition.on)
+  identical(@numbering, earlier.numbering)
+    and identical(@machine.hierarchy, earlier.machine.hierarchy)
+    and @numbering.find(transition.from) is some(source)
+    and @machine.has_added(earlier.machine, event, source)
+    and @has_rule(transition, earlier.machine.rule_count(event, source))
+}
+
+spec fn passes<Mode: Enum, Condition: Enum>(
+  numbering: Numbering<Mode>,
+  guard: Guard<Mode, Condition>,
+  active: u64,
+  conditions: Conditions<Condition>,
+) -> Bool {
+  opaque
+
+  match guard {
+    :holds(condition) => conditions.has(condition)
+    :unless(condition) => not conditions.has(condition)
+    :active(mode) => numbering.is_in(active, mode)
+    :inactive(mode) => not numbering.is_in(active, mode)
+  }
+}
+
+spec fn mean_the_same<Mode: Enum, Condition: Enum>(
+  numbering: Numbering<Mode>,
+  guards: Guards,
+  when: [Guard<Mode, Condition>],
+) -> Bool {
+  opaque
+
+  every active: u64, conditions: Conditions<Condition> {
+    guards.pass(active, conditions.word)
+      == every guard in when { passes(numbering, guard, active, conditions) }
+  }
+}
