@@ -93,6 +93,7 @@ pub fn Chart.compile(
   machine = Machine(nesting, Event.count()) catch wide { fail :timers_too_wide(wide.bits) }
   var chart = Chart<Mode, Event, Condition> { numbering, machine, fingerprint }
   for done, transition in transitions {
+    // Adding a transition keeps the rules of those before it, and ranks below them.
     invariant chart.has_compiled(transitions, done)
 
     spec earlier = chart

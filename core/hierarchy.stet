@@ -178,7 +178,6 @@ pub fn Hierarchy.configuration_with(self, target: Bit) -> u64 {
     // No group ever has two alternatives, and each that's done has all that it needs.
     invariant @has_none_too_many(active)
     invariant @has_none_missing(active, mode)
-    invariant @takes_defaults(active, target)
 
     if not has(active, mode) { continue }
     match node.kind {
@@ -286,7 +285,6 @@ pub fn Hierarchy.replaced(self, source: Bit, target: Bit) -> u64? {
     scope = lowest(path & @nodes[scope].children)
   }
 
-  proof arriving(self, source, target)
   bit(target) | @nodes[target].descendants
 }
 

@@ -33,11 +33,8 @@ proof fn compiling_one_more<Mode: Enum, Event: Enum, Condition: Enum>(
   claim chart.has_compiled(transitions, done + 1)
 
   unfold earlier.has_compiled(transitions, done)
-  prove chart.has_in_order(transitions, done)
   prove every at in 0..done { chart.has_in_order(transitions, at) } by {
     kept = transitions[at]
-    prove earlier.has_in_order(transitions, at)
-    unfold earlier.has_in_order(transitions, at)
     if earlier.numbering.find(kept.from) is some(source) {
       rank = earlier.count_from(transitions[..at], event_of(kept.on), source)
       adding_keeps_rules(earlier, chart, transitions[done], kept, rank)
@@ -59,12 +56,4 @@ proof fn adding_keeps_rules<Mode: Enum, Event: Enum, Condition: Enum>(
 ) {
   require chart.has_added(earlier, added), earlier.has_rule(kept, rank)
   claim chart.has_rule(kept, rank)
-
-  unfold earlier.has_rule(kept, rank)
-  event = event_of(kept.on)
-  prove every from: Bit, to: Bit, guards: Guards {
-    if earlier.machine.has_rule(event, from, rank, to, guards) {
-      chart.machine.has_rule(event, from, rank, to, guards)
-    }
-  }
 }

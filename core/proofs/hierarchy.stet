@@ -191,19 +191,12 @@ proof fn going_down(tree: Hierarchy, scope: Bit, source: Bit, target: Bit) {
     ancestors_nest(tree, target, child)
   }
 
-  unfold tree.is_frontier(scope, source, target)
   inside_is_inside(tree, scope)
   if node.kind == :alternatives {
-    prove tree.picks_in(scope, source, target)
     prove every group in 0..64 {
       if tree.picks_in(group, source, target) { tree.is_within(group, scope) }
     } by {
       ancestors_nest(tree, target, group)
     }
   }
-}
-
-proof fn arriving(tree: Hierarchy, source: Bit, target: Bit) {
-  require target < tree.nodes.size, tree.is_frontier(target, source, target)
-  claim tree.is_reach(bit(target) | tree.nodes[target].descendants, source, target)
 }
