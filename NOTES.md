@@ -2,9 +2,11 @@
 
 ## Open questions
 SPEC.md leaves these open. Each says what the package does today.
-- **An inner and an outer timer run out on the same tick. Does the inner timeout replace the outer?** No. The inner one goes first, and the outer one follows unless its mode was left. Otherwise a safety limit, such as the longest defrost, could be lost to a coincidence.
+- **Should `restore` refuse a stopped timer that the chart's transitions would never have left stopped?** It doesn't, since it looks only at the tree. So if the timers' word is zeroed, or a power cut saves one word without the other, a pump can come back defrosting with no timer, and never time out. The alternative is to refuse those words wherever a mode's timeout always leaves it. That would also refuse a good save, after an update that gives a mode such a timeout.
+- **Two parallel parts answer one event, and one transition leaves them both. Which is the inner one?** Neither. The earlier part wins, as in SCXML, however deep the other's transition is. So a trip from a later part is dropped if an earlier part moves on the same event. The alternatives are to let the transition that leaves the least win, or the one that leaves the most.
+- **An inner and an outer timer run out on the same tick. Does the inner timeout replace the outer?** No. The inner one goes first, and the outer one follows unless its mode was left. Otherwise a safety limit, such as the longest defrost, could be lost to a coincidence. The cost is that a mode can be entered and left on one tick, so a compressor may start and stop at once.
 - **A timer runs out while its guards are all false. Does it wait for them?** No, it's spent, as in UML. To try again, add a last timeout with no guard, from the mode to itself.
-- **Does a transition from a group to a mode inside it leave the group?** No, unlike SCXML's default. Leaving it would restart the timers of parts that the transition doesn't mention, such as the compressor delay.
+- **Does a transition from a group to a mode inside it leave the group?** No, unlike SCXML's default. Leaving it would restart the timers of parts that the transition doesn't mention, such as the compressor delay. But a group of alternatives does leave its active one, as in UML, even if the target is inside that. In the demo's tree, a transition from `on` to `defrosting` leaves the compressor alone, while one from `pump` stops it and restarts its delay. The alternative is to leave only what has to change, which takes a set of masks for each case.
 - **Must a saved controller survive a change to its chart?** The two integers have no room for a version, so the caller keeps one. `restore` refuses words that break the chart's rules, but can't tell when another chart's words happen to fit.
 
 ## Rules that always hold

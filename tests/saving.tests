@@ -78,6 +78,13 @@ test "a restored timer is stopped, or has from 0 ticks up to its own mode's leng
   expect chart.restore((0b10111, 0b011_1)) fails :impossible_timers
 }
 
+test "a mode that's restored with a stopped timer never times out" {
+  chart = compile()
+  var controller = chart.restore((0b10111, 0))
+  chart.advance(edit controller, 1000, Conditions.of([]), _ => {})
+  expect chart.is_active(controller, :heating) and chart.ticks_until_timeout(controller) is none
+}
+
 test "a refusal says which word was wrong" {
   expect "{RestoreError.impossible_modes}" == "the saved modes don't fit this chart"
   expect "{RestoreError.impossible_timers}" == "the saved timers don't fit the saved modes"

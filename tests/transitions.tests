@@ -67,6 +67,10 @@ test "when two parts can't both have their way, the earlier one in the tree wins
   expect step([(:slow, :off), (:heating, :defrosting)]) == "-heating +defrosting"
 }
 
+test "the earlier part wins a clash even if the later one's transition is deeper" {
+  expect step([(:slow, :fast), (:cycle, :off)]) == "-slow -fan -heating -cycle -on +off"
+}
+
 test "an inner transition that loses to another part still holds back an outer one" {
   expect step([(:heating, :defrosting), (:slow, :off), (:fan, :fast)]) == "-heating +defrosting"
 }
@@ -82,6 +86,10 @@ test "a transition from a group to a mode inside it leaves neither the group nor
   expect step([(:fan, :fast)]) == "-slow +fast"
   expect step([(:on, :fast)]) == "-slow +fast"
   expect step([(:on, :fan)]) == "-slow -fan +fan +slow"
+}
+
+test "a transition from a group of alternatives restarts the one that already holds its target" {
+  expect step([(:pump, :fast)]) == "-slow -fan -heating -cycle -on +on +cycle +heating +fan +fast"
 }
 
 test "a transition can't go from one parallel part to another" {
