@@ -62,20 +62,21 @@ demo/main.stet is a fuller heat pump: `stet build demo/main.stet -o tmp/demo && 
 | `chart.advance(…)` | Lets ticks pass, and hands you each timeout's step. You choose how long a tick is. |
 | `chart.next_timeout(…)` | The same, a timeout at a time, for actions that may fail or send events. |
 | `chart.is_active`, `ticks_left`, `ticks_until_timeout` | Read a controller. The last says how long you may sleep. |
-| `controller.save()`, `chart.restore(saved)` | Turn a controller into two u64s and back. Impossible words are refused. |
+| `controller.save()`, `chart.restore(saved)` | Turn a controller into two u64s and back. Words that break the tree's rules are refused. |
 
 ## What a step does
 - **Guards** are `:holds(condition)`, `:unless(condition)`, `:active(mode)` and `:inactive(mode)`. All of a transition's have to pass. They see the modes as they were before the step.
 - **A mode takes the first of its transitions that's enabled,** unless a mode inside it has one too.
 - **Parallel parts move in the same step.** If two transitions would leave the same mode, the one in the earlier part wins.
 - **Exits come first,** from the inside out, and then entries, from the outside in. Parts are entered in the order they're written, and left in reverse.
-- **A transition to its own mode, or to a group around it, restarts the target** and its timer. One from a group to a mode inside it leaves neither the group nor its other parts. One from a part to a parallel part is refused.
+- **A transition to its own mode, or to a group around it, restarts the target** and its timer. One from a part to a parallel part is refused.
+- **A transition from a group to a mode inside it doesn't leave the group.** A parallel group's other parts are left alone. A group of alternatives leaves its active one and all that's inside it, even if the target is in there.
 - **Each timeout is a step of its own.** In a tie, inner modes go before their groups, and earlier parts before later ones. A timeout whose guards all fail is spent.
 
 ## What fits
-- 64 modes, counting groups, and 64 conditions. There's no limit on events or transitions.
+- 64 modes, counting groups, and 64 conditions. There's no limit on events or transitions, but with 64 modes each event takes about 2 KB, even if nothing handles it.
 - 64 bits of timers. A timer takes one bit more than its length does, so 180 ticks take 9 bits, and 3,600 take 13. Alternatives share lanes, each as wide as its longest timer.
-- Saved words are for one tree and its timer lengths. If those may change, store a version beside them. They have no checksum.
+- Saved words are for one tree and its timer lengths. If those may change, store a version beside them. They have no checksum, so write both in one operation. `restore` takes a stopped timer to be spent, and that mode won't time out.
 
 ## Speed
 bench/main.stet times a chart of 64 modes, with nine parallel parts and nine running timers. These figures are from one x86-64 core, and include reading the actions.
@@ -90,24 +91,28 @@ bench/main.stet times a chart of 64 modes, with nine parallel parts and nine run
 
 ## What's proved, and what's tested
 ### Proved
-These hold for every chart that compiles, with a controller that it started or restored. They're proved for the types in proved.stet, which allow any tree of up to 64 modes, 100 events and 64 conditions. core/behavior.stet defines the claims' terms.
+These hold for every chart that compiles, with a controller that it started or restored. They're proved for the types in proved.stet, which allow any tree of up to 64 modes, 100 events and 64 conditions. core/behavior.stet and core/compiled.stet define the claims' terms.
 - **Each active group of alternatives has exactly one active mode.** An active parallel group has all of its parts, and nothing is active inside a mode that isn't. That's in terms of your own Tree and `is_active`.
 - **An inner transition takes precedence over an outer one.** Each exit and entry comes from the first enabled transition of a mode that has no enabled one inside it. Each such transition is taken, unless it clashes with one that is.
 - **Exits come before entries.** A mode is left before the group around it, and entered after it. No mode changes without an action.
 - **Leaving a mode cancels its timer, and no other.** Entering one starts its timer in full. A transition leaves every other timer as it was, even one with 0 ticks left.
 - **`next_timeout` delivers each timeout on time.** The ticks that it uses come off every running timer, and it stops at the first that runs out. That timer is then spent, and none inside its mode was waiting. `ticks_until_timeout` gives the least time that any has left.
-- **A compiled transition has the guards that you wrote,** on any of the 64 conditions, and enters its target.
-- **`restore` accepts exactly the words that obey the chart:** the modes follow the first rule above, and only active modes have timers, none with more than its length. A saved controller comes back as it was.
-- **A running controller never panics, loops forever or allocates,** whatever events, ticks and saved words it's given. That includes `advance` and reading the actions, but not what your own closure does.
+- **`advance` leaves no timeout waiting.** If no timer runs out, all of its ticks come off every one.
+- **A chart has the transitions that you wrote, and no others.** Each mode's are in your order, with your guards, on any of the 64 conditions.
+- **A transition leaves only what it should.** That's its target and what's inside it, and what's inside each group of alternatives around the target, unless one of those alternatives holds both of its ends. It enters its target. Wherever that leaves a choice, and at the start, a group takes its first alternative.
+- **`restore` accepts exactly the words that obey the tree:** the modes follow the first rule above, and only active modes have timers, none with more than its length. That includes words that the transitions could never lead to. A saved controller comes back as it was.
+- **A running controller never panics, loops forever or allocates,** whatever events, ticks and saved words it's given. That includes `advance` and reading the actions, but not what your own closure does. Your program's proofs can't build on this: `must not panic` rejects calls such as `send`, so use `must only panic explicitly`.
 
 ### Checked at run time
 - Each call that takes a controller checks that it came from a chart with the same tree, and panics if not. That compares 64-bit hashes, so it catches a mistake, but not two trees that were made to collide.
 - `compile` checks that each timer was given a lane that's wide enough. It isn't proved to end, or not to panic.
-- An `Enum` that you write by hand has to give each value its own position, below its count. One that's out of range may panic.
+
+### Not checked
+An `Enum` that you write by hand has to give each value its own position, below its count. Two values with one position are taken for each other, and one that's out of range may panic.
 
 ### Only tested
 These are tested by examples, and by running random charts against a plain statechart (tests/plain.tests). Those have up to 64 modes, 64 conditions and timers of up to 63 bits, and get events between timeouts.
-- `leaf`, `one_of` and `all_of` build the right Tree. `compile` accepts the descriptions that it should, gives the right error for the others, and adds every transition, in order.
-- Which groups a transition leaves on the way to its target, and that a group starts in its first alternative.
+- `leaf`, `one_of` and `all_of` build the right Tree. `compile` accepts the descriptions that it should, and gives the right error for the others.
 - The order among parallel parts: which wins a clash, whose actions come first, and whose timeout goes first in a tie.
 - `advance` hands over every timeout's step, with the same result however the ticks are batched.
+- The layout of the saved words, and that `can_run` tells different trees apart.

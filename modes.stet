@@ -311,7 +311,7 @@ pub fn Chart.restore(self, saved: (u64, u64)) -> Controller<Mode> fails RestoreE
   claim never allocates
   claim if succeeds { result.save() == saved and @can_run(result) }
 
-  // It accepts all the words that obey the chart's rules, and no others.
+  // It accepts all the words that obey the tree's rules, and no others.
   claim succeeds == @machine.is_valid(State { active: saved.0, timers: saved.1 })
   claim (fails :impossible_modes) == not @machine.hierarchy.is_obeyed_by(saved.0)
 

@@ -1,5 +1,5 @@
-// Gives each timed mode a lane. Modes that can't be active together share lanes, so the word only
-// has to hold the timers that can run at once.
+// Gives each timed mode a lane. Modes that can't be active together share lanes, each as wide as
+// its longest timer.
 part proofs/timers
 
 import ./bits { Bit, bit, has, lowest, word_size }
