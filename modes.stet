@@ -311,8 +311,9 @@ pub fn Chart.restore(self, saved: (u64, u64)) -> Controller<Mode> fails RestoreE
   claim never allocates
   claim if succeeds { result.save() == saved and @can_run(result) }
 
-  // It accepts all the words that obey the tree's rules, and no others.
-  claim succeeds == @machine.is_valid(State { active: saved.0, timers: saved.1 })
+  // It accepts all the words that obey the tree's rules and have lost no timer, and no others.
+  spec words = State { active: saved.0, timers: saved.1 }
+  claim succeeds == (@machine.is_valid(words) and @machine.has_needed_timers(words))
   claim (fails :impossible_modes) == not @machine.hierarchy.is_obeyed_by(saved.0)
 
   (active, timers) = saved

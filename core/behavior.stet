@@ -10,6 +10,24 @@ pub spec fn Machine.timer(self, state: State, mode: Int) -> u64? {
   if has_bit(state.active, mode) { @timers.ticks(state.timers, mode) } else { none }
 }
 
+// Whether a mode has a timeout with no guards, and that one and all before it leave the mode.
+pub spec fn Machine.always_times_out(self, mode: Bit) -> Bool {
+  opaque
+
+  rules = @rules(none, mode)
+  any last, rule in rules {
+    rule.guards == Guards {} and every rank in 0..=last { has_bit(rules[rank].modes.clear, mode) }
+  }
+}
+
+// Whether each active mode that always times out has its timer running. This isn't part of
+// `is_valid`, since a machine with other rules may have spent the timer and handed the state over.
+pub spec fn Machine.has_needed_timers(self, state: State) -> Bool {
+  every mode in 0..64 {
+    if has_bit(state.active, mode) and @always_times_out(mode) { @timer(state, mode) is not none }
+  }
+}
+
 // Whether `change` is all that happened between two states. An entry starts a mode's timer, an exit
 // cancels it, and every other timer is as it was.
 pub spec fn Machine.is_change(self, before: State, change: Change, after: State) -> Bool {

@@ -123,6 +123,13 @@ fn entering(tree: Tree<Mode>, target: Mode) -> List<Mode> {
   }
 }
 
+pub fn always_times_out(tree: Tree<Mode>, rows: [Row], mode: Mode) -> Bool {
+  timeouts = rows.filter(row => row.from == mode and row.on == :timeout)
+  last = timeouts.find_where(row => row.when.is_empty()) else return false
+  children = subtrees(tree).filter(each => each.mode == mode).flat_map(each => each.children)
+  timeouts[..last + 1].all(row => not children.any(child => holds(child, row.to)))
+}
+
 // All that's wrong with a description. `compile` may name any of them.
 pub fn problems(tree: Tree<Mode>, rows: [Row]) -> List<ChartError<Mode>> {
   var found = List<ChartError<Mode>>(), seen = Set<Mode>(), timed = Set<Mode>()

@@ -1,7 +1,9 @@
 // Runs random charts of up to 64 modes, against the plain version and against the rules themselves.
 import modes { Action, Chart, Conditions, Controller, Guard, Step, Ticks, Tree, leaf }
 import random { Rng }
-import ./plain { Condition, Event, Mode, Plain, Row, crosses_parts, holds, outer_first, problems }
+import ./plain {
+  Condition, Event, Mode, Plain, Row, always_times_out, crosses_parts, holds, outer_first, problems,
+}
 
 const all_modes: List<Mode> = List.filled_by(64, number => Mode { number })
 const all_conditions: List<Condition> = List.filled_by(64, number => Condition { number })
@@ -168,6 +170,57 @@ test "one long advance gives the same steps as the waits that it adds up" (seed:
     chart.advance(edit controller, ticks, Conditions.of(facts), step => steps.push(step.list()))
     expect steps == expected
     expect_agreement(chart, controller, plain)
+  }
+}
+
+// Saves a controller after each event and each timeout.
+fn random_saves(edit rng: Rng, chart: Chart<Mode, Event, Condition>) -> List<(u64, u64)> {
+  var controller = chart.start().0, saves: List<(u64, u64)> = [controller.save()]
+  for _ in 0..20 {
+    facts = Conditions.of(random_facts(edit rng))
+    if rng.below(2) == 0 {
+      _ = chart.send(edit controller, pick(edit rng, Event.all), facts)
+    } else {
+      var ticks: Ticks = pick(edit rng, [1, Int.max_value()])
+      _ = chart.next_timeout(edit controller, edit ticks, facts)
+    }
+
+    saves.push(controller.save())
+  }
+
+  saves
+}
+
+test "torn and old saves are refused just when they break the tree's rules or have lost a timer" (
+  seed: u32,
+) {
+  var rng = random.new(seed)
+  var (tree, rows) = random_description(edit rng)
+  if rng.below(2) == 0 { lengthen_timers(edit rng, edit tree) }
+  chart = Chart<Mode, Event, Condition>.compile(tree, rows)
+  older = Chart<Mode, Event, Condition>.compile(tree, rng.sample(rows, rows.size / 2))
+  saves = random_saves(edit rng, chart) + random_saves(edit rng, older)
+  limited = outer_first(tree).filter(mode => always_times_out(tree, rows, mode))
+
+  // A chart with no transitions judges words by the tree alone.
+  bare = Chart<Mode, Event, Condition>.compile(tree, [])
+  for (active, timers) in saves {
+    stale = pick(edit rng, saves).1
+    words = (active, pick(edit rng, [timers, stale, 0]))
+    controller = bare.restore(words) catch _ {
+      expect chart.restore(words) fails :impossible_timers
+      continue
+    }
+
+    is_lost = limited.any(mode => {
+      bare.is_active(controller, mode) and bare.ticks_left(controller, mode) is none
+    })
+
+    if is_lost {
+      expect chart.restore(words) fails :impossible_timers
+    } else {
+      expect chart.restore(words).save() == words
+    }
   }
 }
 
