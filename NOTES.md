@@ -2,7 +2,6 @@
 
 ## Open questions
 SPEC.md leaves these open. Each says what the package does today.
-- **Should `restore` refuse a stopped timer that the chart's transitions would never have left stopped?** It doesn't, since it looks only at the tree. So if the timers' word is zeroed, or a power cut saves one word without the other, a pump can come back defrosting with no timer, and never time out. The alternative is to refuse those words wherever a mode's timeout always leaves it. That would also refuse a good save, after an update that gives a mode such a timeout.
 - **Two parallel parts answer one event, and one transition leaves them both. Which is the inner one?** Neither. The earlier part wins, as in SCXML, however deep the other's transition is. So a trip from a later part is dropped if an earlier part moves on the same event. The alternatives are to let the transition that leaves the least win, or the one that leaves the most.
 - **An inner and an outer timer run out on the same tick. Does the inner timeout replace the outer?** No. The inner one goes first, and the outer one follows unless its mode was left. Otherwise a safety limit, such as the longest defrost, could be lost to a coincidence. The cost is that a mode can be entered and left on one tick, so a compressor may start and stop at once.
 - **A timer runs out while its guards are all false. Does it wait for them?** No, it's spent, as in UML. To try again, add a last timeout with no guard, from the mode to itself.
@@ -15,8 +14,10 @@ SPEC.md leaves these open. Each says what the package does today.
 3. Exits always come before entries. A mode is left before the group around it, and entered after it.
 4. Leaving a mode cancels its timer without touching any other.
 5. A timer runs out exactly on time, once, however the ticks are batched.
-6. A controller that's restored from its two integers carries on as if it had never stopped.
+6. A chart takes back every save of a controller that it started or restored and that it alone has run, whenever the save was made. The controller carries on as if it had never stopped.
 7. No event and no tick allocates.
+8. A restored controller never has a stopped timer in a mode that always times out, as README.md defines that.
+9. `restore` never allocates or panics, and refuses no words but those that its rules name.
 
 ## Other rules
 - An inner transition that's enabled holds back the outer ones, even if it then loses to a transition in an earlier parallel part.

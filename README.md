@@ -62,7 +62,7 @@ demo/main.stet is a fuller heat pump: `stet build demo/main.stet -o tmp/demo && 
 | `chart.advance(…)` | Lets ticks pass, and hands you each timeout's step. You choose how long a tick is. |
 | `chart.next_timeout(…)` | The same, a timeout at a time, for actions that may fail or send events. |
 | `chart.is_active`, `ticks_left`, `ticks_until_timeout` | Read a controller. The last says how long you may sleep. |
-| `controller.save()`, `chart.restore(saved)` | Turn a controller into two u64s and back. Words that break the tree's rules are refused. |
+| `controller.save()`, `chart.restore(saved)` | Turn a controller into two u64s and back. Words that break the tree's rules, or have lost a timer, are refused. |
 
 ## What a step does
 - **Guards** are `:holds(condition)`, `:unless(condition)`, `:active(mode)` and `:inactive(mode)`. All of a transition's have to pass. They see the modes as they were before the step.
@@ -73,10 +73,19 @@ demo/main.stet is a fuller heat pump: `stet build demo/main.stet -o tmp/demo && 
 - **A transition from a group to a mode inside it doesn't leave the group.** A parallel group's other parts are left alone. A group of alternatives leaves its active one and all that's inside it, even if the target is in there.
 - **Each timeout is a step of its own.** In a tie, inner modes go before their groups, and earlier parts before later ones. A timeout whose guards all fail is spent.
 
+## Saving and restoring
+`restore` fails with `:impossible_modes` if the modes break the tree's rules. Otherwise it fails with `:impossible_timers` if the timers don't fit those modes, or if an active mode that *always times out* has a stopped timer. You can then start afresh.
+
+- **A mode always times out** if it has a timeout transition with no guards, and that one and each of its timeouts written earlier leave the mode. That goes for groups too. A transition to the mode itself, or to a group around it, leaves it. One to a mode inside it doesn't.
+- **A timer with 0 ticks left is running,** and its timeout is still to come.
+- **Any other stopped timer is taken to be spent,** and its mode won't time out. Guards aren't reasoned about, so that includes a mode whose timeouts all have guards, even if they cover every case.
+- **This is no checksum, so still write both words in one operation.** Words from two different saves can pass, and give a mode the wrong time left.
+- **Words are judged by the transitions of the chart that restores them.** If an update makes a mode always time out, an old save in which its timer was spent is refused. The new chart can still run such a controller if it's handed over live, but refuses its saves until that mode has been left.
+- **Keep a version beside the words.** They're for one tree and its timer lengths, and `restore` can't tell when another tree's words happen to fit.
+
 ## What fits
 - 64 modes, counting groups, and 64 conditions. There's no limit on events or transitions, but with 64 modes each event takes about 2 KB, even if nothing handles it.
 - 64 bits of timers. A timer takes one bit more than its length does, so 180 ticks take 9 bits, and 3,600 take 13. Alternatives share lanes, each as wide as its longest timer.
-- Saved words are for one tree and its timer lengths. If those may change, store a version beside them. They have no checksum, so write both in one operation. `restore` takes a stopped timer to be spent, and that mode won't time out.
 
 ## Speed
 bench/main.stet times a chart of 64 modes, with nine parallel parts and nine running timers. These figures are from one x86-64 core, and include reading the actions.

@@ -76,6 +76,11 @@ pub spec fn Chart.is_valid(self, controller: Controller<Mode>) -> Bool {
   @can_run(controller) and @machine.is_valid(controller.state)
 }
 
+// Whether each active mode that always times out has its timer running.
+pub spec fn Chart.has_needed_timers(self, controller: Controller<Mode>) -> Bool {
+  @machine.has_needed_timers(controller.state)
+}
+
 // The tree that was compiled, and then each of the trees inside it.
 pub spec fn Chart.subtrees(self) -> [Tree<Mode>] { @numbering.subtrees }
 
@@ -306,9 +311,11 @@ RestoreError is Shown {
 }
 
 // Brings back a saved controller, with no actions. The chart needs the same tree and timer lengths
-// as when it was saved, but its transitions may differ.
+// as when it was saved. Its transitions may differ, and it's by those that the words are judged: an
+// active mode that always times out has to have its timer running, or it would miss its limit.
 pub fn Chart.restore(self, saved: (u64, u64)) -> Controller<Mode> fails RestoreError {
   claim never allocates
+  claim never panics
   claim if succeeds { result.save() == saved and @can_run(result) }
 
   // It accepts all the words that obey the tree's rules and have lost no timer, and no others.
@@ -320,5 +327,8 @@ pub fn Chart.restore(self, saved: (u64, u64)) -> Controller<Mode> fails RestoreE
   if not @machine.hierarchy.is_configuration(active) { fail :impossible_modes }
   proof active_modes_are_apart(@machine.timers, @machine.hierarchy, active, active)
   if not @machine.timers.allow(timers, active) { fail :impossible_timers }
-  Controller { state: State { active, timers }, fingerprint: @fingerprint }
+
+  state = State { active, timers }
+  if @machine.has_lost_timer(state) { fail :impossible_timers }
+  Controller { state, fingerprint: @fingerprint }
 }

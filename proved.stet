@@ -86,9 +86,9 @@ pub proof fn active_modes_obey_the_tree(chart: LargeChart, controller: Controlle
   if is_on and group.kind == :alternatives { modes.an_alternative_is_active(chart, controller, at) }
 }
 
-// A saved controller is always accepted, and comes back exactly as it was.
+// A saved controller that has its timers is always accepted, and comes back exactly as it was.
 pub proof fn restoring_undoes_saving(chart: LargeChart, controller: Controller<Name>) {
-  require chart.is_valid(controller)
+  require chart.is_valid(controller), chart.has_needed_timers(controller)
   claim identical(chart.restore(controller.save()), controller)
 }
 

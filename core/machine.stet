@@ -204,6 +204,30 @@ pub fn Machine.ticks_left(self, state: State, mode: Bit) -> Ticks? {
   if has(state.active, mode) { @timers.ticks_left(state.timers, mode) } else { none }
 }
 
+// Whether a state from outside has a stopped timer that these rules would never have left stopped.
+pub fn Machine.has_lost_timer(self, state: State) -> Bool {
+  claim result == not @has_needed_timers(state)
+
+  for mode in 0..@hierarchy.nodes.size {
+    if has(state.active, mode) and @ticks_left(state, mode) is none and @needs_timer(mode) {
+      return true
+    }
+  }
+
+  false
+}
+
+fn Machine.needs_timer(self, mode: Bit) -> Bool {
+  claim result == @always_times_out(mode)
+
+  for rule in @timeouts.by_source[mode] {
+    if not has(rule.modes.clear, mode) { return false }
+    if rule.guards == Guards {} { return true }
+  }
+
+  false
+}
+
 pub fn Machine.send(self, edit state: State, event: Size, conditions: u64) -> Change {
   claim if @is_valid(old state) { @is_valid(state) and @is_change(old state, result, state) }
   claim result.is_below(@hierarchy.nodes.size)

@@ -5,16 +5,18 @@ type Mode = on | cycle | heating | defrosting | resting | fan | valve
 type Event = go | stop
 type Row = Transition<Mode, Event>
 
-fn compile() -> Chart<Mode, Event> {
+const timeouts: List<Row> = [
+  Row { from: :heating, on: :timeout, to: :defrosting },
+  Row { from: :resting, on: :timeout, to: :resting },
+]
+
+fn compile(rows: [Row] = timeouts) -> Chart<Mode, Event> {
   tree: Tree<Mode> = all_of(:on, [
     one_of(:cycle, [leaf(:heating, timer: 2), leaf(:defrosting, timer: 5)]),
     leaf(:resting, timer: 2),
   ])
 
-  Chart.compile(tree, [
-    Row { from: :heating, on: :timeout, to: :defrosting },
-    Row { from: :resting, on: :timeout, to: :resting },
-  ])
+  Chart.compile(tree, rows)
 }
 
 // Callers have stored these numbers, so a change to the layout would break their controllers.
@@ -65,21 +67,29 @@ fn restores(chart: Chart<Mode, Event>, active: Int, timers: Int) -> Bool {
 }
 
 test "only the words that obey the tree are restored" {
-  chart = compile()
+  chart = compile([])
   expect List.filled_by(256, n => n).filter(n => restores(chart, n, 0)) == [0b10111, 0b11011]
   expect chart.restore((u64.max_value(), 0)) fails :impossible_modes
 }
 
 test "a restored timer is stopped, or has from 0 ticks up to its own mode's length" {
-  chart = compile()
+  chart = compile([])
   words = List.filled_by(512, n => n)
   expect words.count(n => restores(chart, 0b10111, n)) == 4 * 4
   expect words.count(n => restores(chart, 0b11011, n)) == 7 * 4
   expect chart.restore((0b10111, 0b011_1)) fails :impossible_timers
 }
 
-test "a mode that's restored with a stopped timer never times out" {
+test "a mode that always times out is restored with any time left, but not with its timer stopped" {
   chart = compile()
+  words = List.filled_by(512, n => n)
+  expect words.count(n => restores(chart, 0b10111, n)) == 3 * 3
+  expect words.count(n => restores(chart, 0b11011, n)) == 7 * 3
+  expect chart.restore((0b10111, 0)) fails :impossible_timers
+}
+
+test "a mode with guarded timeouts that's restored with a stopped timer never times out" {
+  chart = compile(timeouts.map(row => Row { ..row, when: [:active(:on)] }))
   var controller = chart.restore((0b10111, 0))
   chart.advance(edit controller, 1000, Conditions.of([]), _ => {})
   expect chart.is_active(controller, :heating) and chart.ticks_until_timeout(controller) is none
