@@ -109,7 +109,8 @@ These hold for every chart that compiles, with a controller that it started or r
 - **`advance` leaves no timeout waiting.** If no timer runs out, all of its ticks come off every one.
 - **A chart has the transitions that you wrote, and no others.** Each mode's are in your order, with your guards, on any of the 64 conditions.
 - **A transition leaves only what it should.** That's its target and what's inside it, and what's inside each group of alternatives around the target, unless one of those alternatives holds both of its ends. It enters its target. Wherever that leaves a choice, and at the start, a group takes its first alternative.
-- **`restore` accepts exactly the words that obey the tree:** the modes follow the first rule above, and only active modes have timers, none with more than its length. That includes words that the transitions could never lead to. A saved controller comes back as it was.
+- **`restore` accepts exactly the words that obey the tree and have lost no timer:** the modes follow the first rule above, only active modes have timers, none with more than its length, and each active mode that always times out has its timer running. That includes words that the transitions could never lead to.
+- **A chart takes back every save of a controller that it alone has run,** even one made between two timeouts of a tick. The controller comes back as it was.
 - **A running controller never panics, loops forever or allocates,** whatever events, ticks and saved words it's given. That includes `advance` and reading the actions, but not what your own closure does. Your program's proofs can't build on this: `must not panic` rejects calls such as `send`, so use `must only panic explicitly`.
 
 ### Checked at run time

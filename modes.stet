@@ -76,7 +76,8 @@ pub spec fn Chart.is_valid(self, controller: Controller<Mode>) -> Bool {
   @can_run(controller) and @machine.is_valid(controller.state)
 }
 
-// Whether each active mode that always times out has its timer running.
+// Whether each active mode that always times out has its timer running. `start` and `restore` only
+// give such controllers, and this chart's calls keep them so. Another chart's calls may not.
 pub spec fn Chart.has_needed_timers(self, controller: Controller<Mode>) -> Bool {
   @machine.has_needed_timers(controller.state)
 }
@@ -162,6 +163,7 @@ pub fn Chart.start(self) -> (Controller<Mode>, Step<Mode>) {
   claim @is_valid(result.0) and step.names(result.1, @numbering.modes)
   claim @machine.is_change(State { active: 0, timers: 0 }, step.change_of(result.1), result.0.state)
   claim @machine.hierarchy.takes_defaults(result.0.state.active, hierarchy.root)
+  claim @has_needed_timers(result.0)
 
   state = @machine.start()
   change = Change { exits: 0, entries: state.active }
@@ -201,6 +203,10 @@ pub fn Chart.send(
       and @machine.is_change(old controller.state, step.change_of(result), controller.state)
   }
 
+  claim if @is_valid(old controller) and @has_needed_timers(old controller) {
+    @has_needed_timers(controller)
+  }
+
   step.of(@machine.send(edit controller.state, event.position(), conditions.word), @numbering.modes)
 }
 
@@ -215,6 +221,9 @@ pub fn Chart.advance(
 ) {
   require @can_run(controller)
   claim if @is_valid(old controller) { @is_valid(controller) }
+  claim if @is_valid(old controller) and @has_needed_timers(old controller) {
+    @has_needed_timers(controller)
+  }
 
   // It leaves no timeout waiting. If there's none to deliver, all the ticks come off every timer.
   claim if @is_valid(old controller) { @machine.outlasts(controller.state, 0) }
@@ -228,6 +237,10 @@ pub fn Chart.advance(
     invariant if @is_valid(old controller) { @is_valid(controller) }
     invariant if @is_valid(old controller) and @machine.outlasts(old controller.state, ticks) {
       left == ticks and controller.state == old controller.state
+    }
+
+    invariant if @is_valid(old controller) and @has_needed_timers(old controller) {
+      @has_needed_timers(controller)
     }
 
     perform(next)
@@ -248,6 +261,9 @@ pub fn Chart.next_timeout(
   claim never allocates
   claim terminates
   claim if @is_valid(old controller) { @is_valid(controller) }
+  claim if @is_valid(old controller) and @has_needed_timers(old controller) {
+    @has_needed_timers(controller)
+  }
 
   // Either all the ticks come off every running timer, and none runs out.
   claim if @is_valid(old controller) and result is none {

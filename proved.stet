@@ -126,6 +126,7 @@ fn run<M: Enum, E: Enum, C: Enum>(
   read_all(first_step)
   for (call, true_ones) in calls {
     invariant chart.is_valid(controller)
+    invariant chart.has_needed_timers(controller)
 
     conditions = Conditions.of(true_ones)
     match call {
@@ -165,7 +166,10 @@ pub fn run_a_large_chart(
   claim never panics
   claim terminates
   claim never allocates
-  claim chart.is_valid(result)
+  claim chart.is_valid(result) and chart.has_needed_timers(result)
+
+  // Whenever it's saved, its own chart takes it back just as it was.
+  claim identical(chart.restore(result.save()), result)
 
   run(chart, calls)
 }

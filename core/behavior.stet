@@ -23,6 +23,8 @@ pub spec fn Machine.always_times_out(self, mode: Bit) -> Bool {
 // Whether each active mode that always times out has its timer running. This isn't part of
 // `is_valid`, since a machine with other rules may have spent the timer and handed the state over.
 pub spec fn Machine.has_needed_timers(self, state: State) -> Bool {
+  opaque
+
   every mode in 0..64 {
     if has_bit(state.active, mode) and @always_times_out(mode) { @timer(state, mode) is not none }
   }
@@ -143,13 +145,17 @@ pub spec fn Machine.is_timeout(
       })
       and @is_stop(before, mode, stopped)
       and @is_change(stopped, change, after)
-      and Offer {
-        tree: @hierarchy,
-        handlers: @timeouts,
-        offered: bit(mode),
-        active: before.active,
-        conditions,
-      }.is_answered_by(change)
+      and @timeout_of(mode, before, conditions).is_answered_by(change)
+  }
+}
+
+spec fn Machine.timeout_of(self, mode: Bit, state: State, conditions: u64) -> Offer {
+  Offer {
+    tree: @hierarchy,
+    handlers: @timeouts,
+    offered: bit(mode),
+    active: state.active,
+    conditions,
   }
 }
 

@@ -98,6 +98,9 @@ pub type Machine {
   claim @hierarchy.is_complete() and @timers.suit(@hierarchy)
   claim every handlers in @by_event { handlers.are_sound(@hierarchy, @timers) }
   claim @timeouts.are_sound(@hierarchy, @timers)
+  claim every mode in 0..64 {
+    if has_bit(@timeouts.sources, mode) { @timers.length(mode) is not none }
+  }
 
 pub type Refusal = crosses_parts | no_timer
 
@@ -259,6 +262,7 @@ pub inline fn Machine.next_timeout(
   claim result is none or ticks < old ticks or @due(state) < @due(old state)
   claim if result is some(change) { change.is_below(@hierarchy.nodes.size) }
   claim if @is_valid(old state) { @is_valid(state) }
+  claim if @is_valid(old state) and @has_needed_timers(old state) { @has_needed_timers(state) }
   claim if @is_valid(old state) and result is none {
     ticks == 0
       and @is_wait(old state, old ticks - ticks, state)
@@ -296,6 +300,8 @@ fn Machine.deliver_timeout(self, edit state: State, conditions: u64) -> Change {
     @is_valid(state) and @is_timeout(old state, conditions, result, state)
   }
 
+  claim if @is_valid(old state) and @has_needed_timers(old state) { @has_needed_timers(state) }
+
   mode = @hierarchy.first_innermost(@timers.due_modes(state.timers, state.active))
   state.timers = @timers.stopped(state.timers, mode)
   prove if @is_valid(old state) { @is_valid(state) and @is_stop(old state, mode, state) } by {
@@ -306,6 +312,7 @@ fn Machine.deliver_timeout(self, edit state: State, conditions: u64) -> Change {
   spec stopped = state.timers
   change = @step(edit state, @timeouts, bit(mode), conditions)
   proof fewer_are_due(@timers, mode, old state.timers, stopped, state.timers)
+  proof timeout_keeps_timers(self, old state, conditions, change, state)
   change
 }
 

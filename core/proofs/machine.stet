@@ -190,3 +190,49 @@ proof fn rule_makes_none_due(machine: Machine, rule: Rule, source: Bit, start: u
     machine.timers, now, rule.modes.clear, rule.modes.set, rule.timers.clear, rule.timers.set,
   )
 }
+
+// A timeout stops one timer. If its mode always times out, that same step leaves the mode.
+proof fn timeout_keeps_timers(
+  machine: Machine,
+  before: State,
+  conditions: u64,
+  change: Change,
+  after: State,
+) {
+  claim if machine.has_needed_timers(before)
+      and machine.is_timeout(before, conditions, change, after) {
+    machine.has_needed_timers(after)
+  }
+
+  prove every mode: Bit {
+    if has_bit(before.active, mode)
+        and machine.always_times_out(mode)
+        and machine.timeout_of(mode, before, conditions).is_answered_by(change) {
+      has_bit(change.exits, mode)
+    }
+  } by {
+    timeout_leaves(machine, mode, before, conditions, change)
+  }
+}
+
+proof fn timeout_leaves(
+  machine: Machine,
+  mode: Bit,
+  before: State,
+  conditions: u64,
+  change: Change,
+) {
+  spec offer = machine.timeout_of(mode, before, conditions)
+
+  require has_bit(before.active, mode), machine.always_times_out(mode), offer.is_answered_by(change)
+
+  claim has_bit(change.exits, mode)
+
+  unfold machine.always_times_out(mode)
+  unfold offer.choice(mode)
+  prove offer.choice(mode) is some(rule) and has_bit(rule.modes.clear, mode)
+
+  // No other mode is offered the timeout, so that rule has none to lose to.
+  prove every other in 0..64 { other == mode or offer.choice(other) is none }
+  prove offer.choice(mode) is some(rule) and change.includes(rule.modes, before.active)
+}
