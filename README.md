@@ -107,7 +107,7 @@ These hold for every chart that compiles, with a controller that it started or r
 - **Leaving a mode cancels its timer, and no other.** Entering one starts its timer in full. A transition leaves every other timer as it was, even one with 0 ticks left.
 - **`next_timeout` delivers each timeout on time.** The ticks that it uses come off every running timer, and it stops at the first that runs out. That timer is then spent, and none inside its mode was waiting. `ticks_until_timeout` gives the least time that any has left.
 - **`advance` leaves no timeout waiting.** If no timer runs out, all of its ticks come off every one.
-- **A chart has the transitions that you wrote, and no others.** Each mode's are in your order, with your guards, on any of the 64 conditions.
+- **A chart has the transitions that you wrote, and no others.** Each mode's are in your order, with your guards, on any of the 64 conditions. The modes that always time out are just those that your transitions make so, by the rule above.
 - **A transition leaves only what it should.** That's its target and what's inside it, and what's inside each group of alternatives around the target, unless one of those alternatives holds both of its ends. It enters its target. Wherever that leaves a choice, and at the start, a group takes its first alternative.
 - **`restore` accepts exactly the words that obey the tree and have lost no timer:** the modes follow the first rule above, only active modes have timers, none with more than its length, and each active mode that always times out has its timer running. That includes words that the transitions could never lead to.
 - **A chart takes back every save of a controller that it alone has run,** even one made between two timeouts of a tick. The controller comes back as it was.

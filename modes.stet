@@ -91,6 +91,11 @@ pub fn Chart.compile(
 ) -> Chart<Mode, Event, Condition> fails ChartError<Mode> {
   claim if succeeds { identical(result.subtrees().first(), some(tree)) }
   claim if succeeds { result.has_compiled(transitions, transitions.size) }
+  claim if succeeds {
+    every mode: Bit {
+      result.machine.always_times_out(mode) == result.always_times_out(transitions, mode)
+    }
+  }
 
   if Condition.count() > word_size { fail :too_many_conditions }
 
@@ -101,10 +106,14 @@ pub fn Chart.compile(
   for done, transition in transitions {
     // Adding a transition keeps the rules of those before it, and ranks below them.
     invariant chart.has_compiled(transitions, done)
+    invariant every mode: Bit { chart.times_out_as_written(transitions[..done], mode) }
 
     spec earlier = chart
     chart.add(transition)
     proof compiling_one_more(earlier, chart, transitions, done)
+    prove every mode: Bit { chart.times_out_as_written(transitions[..done + 1], mode) } by {
+      timeouts_stay_as_written(earlier, chart, transitions, done, mode)
+    }
   }
 
   chart
@@ -128,10 +137,12 @@ fn Chart.add(edit self, transition: Transition<Mode, Event, Condition>) fails Ch
 
 fn Chart.compile_guards(self, when: [Guard<Mode, Condition>]) -> Guards fails ChartError<Mode> {
   claim if succeeds { mean_the_same(@numbering, result, when) }
+  claim if succeeds { (result == Guards {}) == when.is_empty() }
 
   var guards = Guards {}
   for done, guard in when {
     invariant mean_the_same(@numbering, guards, when[..done])
+    invariant (guards == Guards {}) == (done == 0)
 
     @add_guard(edit guards, guard)
   }
@@ -141,6 +152,7 @@ fn Chart.compile_guards(self, when: [Guard<Mode, Condition>]) -> Guards fails Ch
 
 fn Chart.add_guard(self, edit guards: Guards, guard: Guard<Mode, Condition>)
     fails ChartError<Mode> {
+  claim if succeeds { guards != Guards {} }
   claim if succeeds {
     every active: u64, conditions: Conditions<Condition> {
       guards.pass(active, conditions.word)

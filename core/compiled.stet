@@ -51,6 +51,7 @@ spec fn Chart.has_rule(self, transition: Transition<Mode, Event, Condition>, ran
     and any guards: Guards {
       @machine.has_rule(event_of(transition.on), from, rank, to, guards)
         and mean_the_same(@numbering, guards, transition.when)
+        and (guards == Guards {}) == transition.when.is_empty()
     }
 }
 
@@ -66,6 +67,44 @@ spec fn Chart.has_added(
     and @numbering.find(transition.from) is some(source)
     and @machine.has_added(earlier.machine, event, source)
     and @has_rule(transition, earlier.machine.rule_count(event, source))
+}
+
+// Whether the caller gave a mode a timeout with no guards, and neither that one nor any of its
+// timeouts written earlier goes to a mode inside it.
+spec fn Chart.always_times_out(
+  self,
+  transitions: [Transition<Mode, Event, Condition>],
+  mode: Bit,
+) -> Bool {
+  opaque
+
+  any last, transition in transitions {
+    @is_timeout_of(transition, mode)
+      and transition.when.is_empty()
+      and @timeouts_all_leave(transitions[..last + 1], mode)
+  }
+}
+
+spec fn Chart.timeouts_all_leave(
+  self,
+  transitions: [Transition<Mode, Event, Condition>],
+  mode: Bit,
+) -> Bool {
+  every transition in transitions {
+    if @is_timeout_of(transition, mode) { not @goes_inside(transition, mode) }
+  }
+}
+
+spec fn Chart.is_timeout_of(
+  self,
+  transition: Transition<Mode, Event, Condition>,
+  mode: Bit,
+) -> Bool {
+  transition.on is :timeout and @numbering.find(transition.from) == mode
+}
+
+spec fn Chart.goes_inside(self, transition: Transition<Mode, Event, Condition>, mode: Bit) -> Bool {
+  @numbering.find(transition.to) is some(to) and @machine.hierarchy.is_inside(to, mode)
 }
 
 spec fn passes<Mode: Enum, Condition: Enum>(

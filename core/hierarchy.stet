@@ -255,6 +255,7 @@ pub fn Hierarchy.replaced(self, source: Bit, target: Bit) -> u64? {
   require source < @nodes.size, target < @nodes.size
   claim if result is some(modes) { @is_reach(modes, source, target) }
   claim if result is some(modes) { @is_region(modes) and has_bit(modes, target) }
+  claim if result is some(modes) { has_bit(modes, source) == not @is_inside(target, source) }
   claim if result is some(modes) {
     every active: u64 {
       if @is_obeyed_by(active) and has_bit(active, source) { overlap(active, modes) }

@@ -143,6 +143,7 @@ pub spec fn Machine.has_rule(
   @rules(event, source).get(rank) is some(rule)
     and rule.guards == guards
     and @hierarchy.is_reach(rule.modes.clear, source, target)
+    and has_bit(rule.modes.clear, source) == not @hierarchy.is_inside(target, source)
     and has_bit(rule.modes.set, target)
     and @hierarchy.takes_defaults(rule.modes.set, target)
 }

@@ -57,3 +57,50 @@ proof fn adding_keeps_rules<Mode: Enum, Event: Enum, Condition: Enum>(
   require chart.has_added(earlier, added), earlier.has_rule(kept, rank)
   claim chart.has_rule(kept, rank)
 }
+
+spec fn Chart.times_out_as_written(
+  self,
+  transitions: [Transition<Mode, Event, Condition>],
+  mode: Bit,
+) -> Bool {
+  opaque
+
+  @machine.always_times_out(mode) == @always_times_out(transitions, mode)
+    and @machine.timeouts_all_leave(mode) == @timeouts_all_leave(transitions, mode)
+}
+
+proof fn timeouts_stay_as_written<Mode: Enum, Event: Enum, Condition: Enum>(
+  earlier: Chart<Mode, Event, Condition>,
+  chart: Chart<Mode, Event, Condition>,
+  transitions: [Transition<Mode, Event, Condition>],
+  done: Size,
+  mode: Bit,
+) {
+  require done < transitions.size, earlier.times_out_as_written(transitions[..done], mode)
+  require chart.has_added(earlier, transitions[done])
+  claim chart.times_out_as_written(transitions[..done + 1], mode)
+
+  added = transitions[done]
+  event = event_of(added.on)
+  is_ours = chart.is_timeout_of(added, mode)
+  all_leave = earlier.timeouts_all_leave(transitions[..done], mode)
+    and not (is_ours and chart.goes_inside(added, mode))
+  is_sure = earlier.always_times_out(transitions[..done], mode)
+    or (is_ours and all_leave and added.when.is_empty())
+
+  prove chart.timeouts_all_leave(transitions[..done + 1], mode) == all_leave
+  prove chart.always_times_out(transitions[..done + 1], mode) == is_sure
+  if chart.numbering.find(added.from) is some(source)
+      and chart.numbering.find(added.to) is some(target) {
+    rank = earlier.machine.rule_count(event, source)
+    prove every guards: Guards {
+      if chart.machine.has_rule(event, source, rank, target, guards)
+          and (guards == Guards {}) == added.when.is_empty() {
+        chart.machine.timeouts_all_leave(mode) == all_leave
+          and chart.machine.always_times_out(mode) == is_sure
+      }
+    } by {
+      machine.adding_a_rule(earlier.machine, chart.machine, event, source, target, guards, mode)
+    }
+  }
+}

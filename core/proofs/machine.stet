@@ -236,3 +236,31 @@ proof fn timeout_leaves(
   prove every other in 0..64 { other == mode or offer.choice(other) is none }
   prove offer.choice(mode) is some(rule) and change.includes(rule.modes, before.active)
 }
+
+pub spec fn Machine.timeouts_all_leave(self, mode: Bit) -> Bool {
+  opaque
+
+  every rule in @rules(none, mode) { has_bit(rule.modes.clear, mode) }
+}
+
+// What a new rule does to whether `mode` always times out.
+pub proof fn adding_a_rule(
+  earlier: Machine,
+  machine: Machine,
+  event: Size?,
+  source: Bit,
+  target: Bit,
+  guards: Guards,
+  mode: Bit,
+) {
+  require machine.has_added(earlier, event, source)
+  require machine.has_rule(event, source, earlier.rule_count(event, source), target, guards)
+
+  spec is_ours = event is none and source == mode
+  claim machine.timeouts_all_leave(mode)
+    == (earlier.timeouts_all_leave(mode)
+      and not (is_ours and machine.hierarchy.is_inside(target, mode)))
+  claim machine.always_times_out(mode)
+    == (earlier.always_times_out(mode)
+      or (is_ours and machine.timeouts_all_leave(mode) and guards == Guards {}))
+}
