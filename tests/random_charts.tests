@@ -173,6 +173,30 @@ test "one long advance gives the same steps as the waits that it adds up" (seed:
   }
 }
 
+test "a live controller that changes charts at every turn agrees with the plain version" (
+  seed: u32,
+) {
+  var rng = random.new(seed)
+  (tree, rows) = random_description(edit rng)
+  var plain = Plain { tree, rows }
+  var controller = Chart<Mode, Event, Condition>.compile(tree, rows).start().0
+  _ = plain.start()
+
+  for _ in 0..10 {
+    plain.rows = rng.sample(rows, rows.size / 2)
+    chart = Chart<Mode, Event, Condition>.compile(tree, plain.rows)
+    facts = random_facts(edit rng)
+    event = pick(edit rng, Event.all)
+    expect chart.send(edit controller, event, Conditions.of(facts)).list()
+      == plain.send(event, facts)
+
+    var steps = List<List<Action<Mode>>>()
+    chart.advance(edit controller, 2, Conditions.of(facts), step => steps.push(step.list()))
+    expect steps == plain.tick(facts) + plain.tick(facts)
+    expect_agreement(chart, controller, plain)
+  }
+}
+
 // Saves a controller after each event and each timeout.
 fn random_saves(edit rng: Rng, chart: Chart<Mode, Event, Condition>) -> List<(u64, u64)> {
   var controller = chart.start().0, saves: List<(u64, u64)> = [controller.save()]
