@@ -1,13 +1,5 @@
 # Notes
 
-## Open questions
-SPEC.md leaves these open. Each says what the package does today.
-- **Two parallel parts answer one event, and one transition leaves them both. Which is the inner one?** Neither. The earlier part wins, as in SCXML, however deep the other's transition is. So a trip from a later part is dropped if an earlier part moves on the same event. The alternatives are to let the transition that leaves the least win, or the one that leaves the most.
-- **An inner and an outer timer run out on the same tick. Does the inner timeout replace the outer?** No. The inner one goes first, and the outer one follows unless its mode was left. Otherwise a safety limit, such as the longest defrost, could be lost to a coincidence. The cost is that a mode can be entered and left on one tick, so a compressor may start and stop at once.
-- **A timer runs out while its guards are all false. Does it wait for them?** No, it's spent, as in UML. To try again, add a last timeout with no guard, from the mode to itself.
-- **Does a transition from a group to a mode inside it leave the group?** No, unlike SCXML's default. Leaving it would restart the timers of parts that the transition doesn't mention, such as the compressor delay. But a group of alternatives does leave its active one, as in UML, even if the target is inside that. In the demo's tree, a transition from `on` to `defrosting` leaves the compressor alone, while one from `pump` stops it and restarts its delay. The alternative is to leave only what has to change, which takes a set of masks for each case.
-- **Must a saved controller survive a change to its chart?** The two integers have no room for a version, so the caller keeps one. `restore` refuses words that break the chart's rules, but can't tell when another chart's words happen to fit.
-
 ## Rules that always hold
 1. Each active group of alternatives has exactly one active mode. Each part of an active parallel group is active, and nothing is active inside a mode that isn't.
 2. An inner transition takes precedence over an outer one.

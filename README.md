@@ -67,11 +67,13 @@ demo/main.stet is a fuller heat pump: `stet build demo/main.stet -o tmp/demo && 
 ## What a step does
 - **Guards** are `:holds(condition)`, `:unless(condition)`, `:active(mode)` and `:inactive(mode)`. All of a transition's have to pass. They see the modes as they were before the step.
 - **A mode takes the first of its transitions that's enabled,** unless a mode inside it has one too.
-- **Parallel parts move in the same step.** If two transitions would leave the same mode, the one in the earlier part wins.
+- **Parallel parts move in the same step.** If two transitions would leave the same mode, the one in the earlier part wins, however deep the other is.
+- **So a trip can be lost** when an earlier part or an inner mode answers the same event. Give a trip an event of its own.
 - **Exits come first,** from the inside out, and then entries, from the outside in. Parts are entered in the order they're written, and left in reverse.
 - **A transition to its own mode, or to a group around it, restarts the target** and its timer. One from a part to a parallel part is refused.
 - **A transition from a group to a mode inside it doesn't leave the group.** A parallel group's other parts are left alone. A group of alternatives leaves its active one and all that's inside it, even if the target is in there.
-- **Each timeout is a step of its own.** In a tie, inner modes go before their groups, and earlier parts before later ones. A timeout whose guards all fail is spent.
+- **Each timeout is a step of its own.** In a tie, inner modes go before their groups, and earlier parts before later ones. The later timeout still follows unless its mode was left, so a mode can be entered and left on one tick.
+- **A timeout whose guards all fail is spent.** To try again, add a last timeout with no guards, from the mode to itself.
 
 ## Saving and restoring
 `restore` fails with `:impossible_modes` if the modes break the tree's rules. Otherwise it fails with `:impossible_timers` if the timers don't fit those modes, or if an active mode that *always times out* has a stopped timer. You can then start afresh.
@@ -125,4 +127,5 @@ These are tested by examples, and by running random charts against a plain state
 - `leaf`, `one_of` and `all_of` build the right Tree. `compile` accepts the descriptions that it should, and gives the right error for the others.
 - The order among parallel parts: which wins a clash, whose actions come first, and whose timeout goes first in a tie.
 - `advance` hands over every timeout's step, with the same result however the ticks are batched.
+- A live controller can be handed to another chart with the same tree and timer lengths, which runs it by its own transitions.
 - The layout of the saved words, and that `can_run` tells different trees apart.
