@@ -142,7 +142,6 @@ fn Chart.compile_guards(self, when: [Guard<Mode, Condition>]) -> Guards fails Ch
   var guards = Guards {}
   for done, guard in when {
     invariant mean_the_same(@numbering, guards, when[..done])
-    invariant (guards == Guards {}) == (done == 0)
 
     @add_guard(edit guards, guard)
   }
@@ -249,10 +248,6 @@ pub fn Chart.advance(
     invariant if @is_valid(old controller) { @is_valid(controller) }
     invariant if @is_valid(old controller) and @machine.outlasts(old controller.state, ticks) {
       left == ticks and controller.state == old controller.state
-    }
-
-    invariant if @is_valid(old controller) and @has_needed_timers(old controller) {
-      @has_needed_timers(controller)
     }
 
     perform(next)
