@@ -5,11 +5,13 @@
 2. An inner transition takes precedence over an outer one.
 3. Exits always come before entries. A mode is left before the group around it, and entered after it.
 4. Leaving a mode cancels its timer without touching any other.
-5. A timer runs out exactly on time, once, however the ticks are batched.
+5. A timer runs out exactly on time, once. Under the same conditions, the steps are the same however the ticks are batched.
 6. A chart takes back every save of a controller that it started or restored and that it alone has run, whenever the save was made. The controller carries on as if it had never stopped.
-7. No event and no tick allocates.
+7. Whatever the chart, a running controller never loops forever, panics or allocates.
 8. A restored controller never has a stopped timer in a mode that always times out, as README.md defines that.
 9. `restore` never allocates or panics, and refuses no words but those that its rules name.
+10. Once ticks have passed, even 0, the controller is at rest or restless. A restless one takes no automatic step, in any part.
+11. Rules 1 to 6 hold for automatic steps too. A waiting one comes before the next timeout, and before any more time passes.
 
 ## Other rules
 - An inner transition that's enabled holds back the outer ones, even if it then loses to a transition in an earlier parallel part.
@@ -18,3 +20,5 @@
 - The layout of the saved words doesn't change between versions of this package, since callers have stored them.
 - A timeout that takes no transition still gives a step, which is empty.
 - Between calls of `next_timeout`, a timer may have 0 ticks left. It's delivered before more time passes, unless its mode is left first.
+- A `:spent` guard on a mode with no timer is refused with `:no_timer`, as a timeout on it is. `ChartError` has no case of its own for that, since callers may match on all of its cases.
+- The first mode that a restless controller's 65th step would leave is the one in that step's first action: the innermost, in the last part that moves.
