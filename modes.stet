@@ -13,7 +13,7 @@ import ./core/hierarchy
 import ./core/machine { Change, Guards, Machine, State }
 import ./core/numbering { Numbering, number }
 import ./core/step
-import ./core/timers { active_modes_are_apart }
+import ./core/timers { Timers, active_modes_are_apart }
 
 pub type Kind = hierarchy.Kind
 pub type Ticks = hierarchy.Ticks
@@ -136,12 +136,12 @@ fn Chart.add(edit self, transition: Transition<Mode, Event, Condition>) fails Ch
 }
 
 fn Chart.compile_guards(self, when: [Guard<Mode, Condition>]) -> Guards fails ChartError<Mode> {
-  claim if succeeds { mean_the_same(@numbering, result, when) }
+  claim if succeeds { mean_the_same(@numbering, @machine.timers, result, when) }
   claim if succeeds { (result == Guards {}) == when.is_empty() }
 
   var guards = Guards {}
   for done, guard in when {
-    invariant mean_the_same(@numbering, guards, when[..done])
+    invariant mean_the_same(@numbering, @machine.timers, guards, when[..done])
 
     @add_guard(edit guards, guard)
   }
@@ -153,10 +153,10 @@ fn Chart.add_guard(self, edit guards: Guards, guard: Guard<Mode, Condition>)
     fails ChartError<Mode> {
   claim if succeeds { guards != Guards {} }
   claim if succeeds {
-    every active: u64, conditions: Conditions<Condition> {
-      guards.pass(active, conditions.word)
-        == ((old guards).pass(active, conditions.word)
-          and passes(@numbering, guard, active, conditions))
+    every state: State, conditions: Conditions<Condition> {
+      guards.pass(state, conditions.word)
+        == ((old guards).pass(state, conditions.word)
+          and passes(@numbering, @machine.timers, guard, state, conditions))
     }
   }
 
@@ -165,6 +165,13 @@ fn Chart.add_guard(self, edit guards: Guards, guard: Guard<Mode, Condition>)
     :unless(condition) => guards.conditions.ask(condition.position(), false)
     :active(mode) => guards.modes.ask(@numbering.bit_of(mode), true)
     :inactive(mode) => guards.modes.ask(@numbering.bit_of(mode), false)
+    :spent(mode) => {
+      // The lane is only this mode's while it's active.
+      at = @numbering.bit_of(mode)
+      flag = @machine.timers.flag(at) else fail :no_timer(mode)
+      guards.modes.ask(at, true)
+      guards.stopped |= bit(flag)
+    }
   }
 }
 

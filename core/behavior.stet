@@ -49,14 +49,14 @@ pub spec fn Machine.is_change(self, before: State, change: Change, after: State)
 }
 
 // A trigger that's offered to some of the active modes.
-spec data Offer { tree: Hierarchy, handlers: Handlers, offered: u64, active: u64, conditions: u64 }
+spec data Offer { tree: Hierarchy, handlers: Handlers, offered: u64, state: State, conditions: u64 }
 
 // The first of a mode's rules whose guards pass.
 spec fn Offer.choice(self, source: Int) -> Rule? {
   opaque
 
   if not has_bit(@offered, source) or source >= @handlers.by_source.size { return none }
-  @handlers.by_source[source].first_where(rule => rule.guards.pass(@active, @conditions))
+  @handlers.by_source[source].first_where(rule => rule.guards.pass(@state, @conditions))
 }
 
 // A mode only gets a turn if no mode inside it has a transition that's enabled.
@@ -72,7 +72,7 @@ spec fn Offer.explains(self, change: Change, mode: Int) -> Bool {
     @choice(source) is some(rule)
       and @gives_turn_to(source)
       and has_bit(rule.modes.clear, mode)
-      and change.includes(rule.modes, @active)
+      and change.includes(rule.modes, @state.active)
   }
 }
 
@@ -108,7 +108,7 @@ pub spec fn Machine.answers(
       tree: @hierarchy,
       handlers,
       offered: state.active,
-      active: state.active,
+      state,
       conditions,
     }.is_answered_by(change)
 }
@@ -128,7 +128,7 @@ pub spec fn Machine.outlasts(self, state: State, ticks: Int) -> Bool {
 }
 
 // Whether one timer that had run out was stopped, and its mode alone was offered the timeout. No
-// mode inside that one had a timer that had run out too.
+// mode inside that one had a timer that had run out too. The guards saw the timer as stopped.
 pub spec fn Machine.is_timeout(
   self,
   before: State,
@@ -145,18 +145,12 @@ pub spec fn Machine.is_timeout(
       })
       and @is_stop(before, mode, stopped)
       and @is_change(stopped, change, after)
-      and @timeout_of(mode, before, conditions).is_answered_by(change)
+      and @timeout_of(mode, stopped, conditions).is_answered_by(change)
   }
 }
 
 spec fn Machine.timeout_of(self, mode: Bit, state: State, conditions: u64) -> Offer {
-  Offer {
-    tree: @hierarchy,
-    handlers: @timeouts,
-    offered: bit(mode),
-    active: state.active,
-    conditions,
-  }
+  Offer { tree: @hierarchy, handlers: @timeouts, offered: bit(mode), state, conditions }
 }
 
 spec fn Machine.is_stop(self, before: State, mode: Int, after: State) -> Bool {

@@ -50,7 +50,7 @@ spec fn Chart.has_rule(self, transition: Transition<Mode, Event, Condition>, ran
     and @numbering.find(transition.to) is some(to)
     and any guards: Guards {
       @machine.has_rule(event_of(transition.on), from, rank, to, guards)
-        and mean_the_same(@numbering, guards, transition.when)
+        and mean_the_same(@numbering, @machine.timers, guards, transition.when)
         and (guards == Guards {}) == transition.when.is_empty()
     }
 }
@@ -64,6 +64,7 @@ spec fn Chart.has_added(
   event = event_of(transition.on)
   identical(@numbering, earlier.numbering)
     and identical(@machine.hierarchy, earlier.machine.hierarchy)
+    and identical(@machine.timers, earlier.machine.timers)
     and @numbering.find(transition.from) is some(source)
     and @machine.has_added(earlier.machine, event, source)
     and @has_rule(transition, earlier.machine.rule_count(event, source))
@@ -109,8 +110,9 @@ spec fn Chart.goes_inside(self, transition: Transition<Mode, Event, Condition>, 
 
 spec fn passes<Mode: Enum, Condition: Enum>(
   numbering: Numbering<Mode>,
+  timers: Timers,
   guard: Guard<Mode, Condition>,
-  active: u64,
+  state: State,
   conditions: Conditions<Condition>,
 ) -> Bool {
   opaque
@@ -118,20 +120,25 @@ spec fn passes<Mode: Enum, Condition: Enum>(
   match guard {
     :holds(condition) => conditions.has(condition)
     :unless(condition) => not conditions.has(condition)
-    :active(mode) => numbering.is_in(active, mode)
-    :inactive(mode) => not numbering.is_in(active, mode)
+    :active(mode) => numbering.is_in(state.active, mode)
+    :inactive(mode) => not numbering.is_in(state.active, mode)
+    :spent(mode) => numbering.find(mode) is some(at)
+      and has_bit(state.active, at)
+      and timers.length(at) is not none
+      and timers.ticks(state.timers, at) is none
   }
 }
 
 spec fn mean_the_same<Mode: Enum, Condition: Enum>(
   numbering: Numbering<Mode>,
+  timers: Timers,
   guards: Guards,
   when: [Guard<Mode, Condition>],
 ) -> Bool {
   opaque
 
-  every active: u64, conditions: Conditions<Condition> {
-    guards.pass(active, conditions.word)
-      == every guard in when { passes(numbering, guard, active, conditions) }
+  every state: State, conditions: Conditions<Condition> {
+    guards.pass(state, conditions.word)
+      == every guard in when { passes(numbering, timers, guard, state, conditions) }
   }
 }

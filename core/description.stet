@@ -14,12 +14,14 @@ pub data Tree<Mode: Enum> {
 // A timeout is that of the transition's own `from` mode, and no other mode sees it.
 pub type Trigger<Event: Enum> = event(Event) | timeout
 
-// A test of the caller's conditions, or of the modes as they were before the step.
+// A test of the caller's conditions, or of the modes and timers as they were before the step. A
+// mode is spent if it's active and its timer has stopped, which it has from its timeout's step on.
 pub type Guard<Mode: Enum, Condition: Enum> =
   | holds(Condition)
   | unless(Condition)
   | active(Mode)
   | inactive(Mode)
+  | spent(Mode)
 
 // While `from` is active, and every guard in `when` passes, `on` takes the controller to `to`.
 pub data Transition<Mode: Enum, Event: Enum, Condition: Enum> {
@@ -48,7 +50,7 @@ ChartError<Mode: Enum + Shown> is Shown {
       :repeated_mode(mode) => "{mode} is in the tree twice"
       :no_alternatives(mode) => "{mode} is a group of alternatives, but has none"
       :unknown_mode(mode) => "a transition names {mode}, which isn't in the tree"
-      :no_timer(mode) => "{mode} has a transition on timeout, but no timer"
+      :no_timer(mode) => "{mode} has a transition on timeout or is named as spent, but has no timer"
       :crosses_parts(from, to) => "{from} can't lead to {to}, which is in a part parallel to it"
     }
   }

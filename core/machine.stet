@@ -43,12 +43,17 @@ fn Test.wrong_bits(self, word: u64) -> u64 {
   (~word & @ones) | (word & @zeros)
 }
 
-pub data Guards { modes: Test = Test {}, conditions: Test = Test {} }
+// `stopped` has the flags of the lanes that mustn't be running.
+pub data Guards { modes: Test = Test {}, conditions: Test = Test {}, stopped: u64 = 0 }
 
-pub fn Guards.pass(self, active: u64, conditions: u64) -> Bool {
-  claim result == (@modes.is_met(active) and @conditions.is_met(conditions))
+pub fn Guards.pass(self, state: State, conditions: u64) -> Bool {
+  claim result
+    == (@modes.is_met(state.active)
+      and @conditions.is_met(conditions)
+      and not overlap(state.timers, @stopped))
 
-  (@modes.wrong_bits(active) | @conditions.wrong_bits(conditions)) == 0
+  still_running = state.timers & @stopped
+  (@modes.wrong_bits(state.active) | @conditions.wrong_bits(conditions) | still_running) == 0
 }
 
 // What a transition does to a word.
@@ -325,7 +330,7 @@ inline fn Machine.step(
   offered: u64,
   conditions: u64,
 ) -> Change {
-  spec offer = Offer { tree: @hierarchy, handlers, offered, active: old state.active, conditions }
+  spec offer = Offer { tree: @hierarchy, handlers, offered, state: old state, conditions }
   proved require handlers.are_sound(@hierarchy, @timers)
   proved require every mode in 0..64 {
     if has_bit(offered, mode) { has_bit(state.active, mode) }
@@ -335,7 +340,7 @@ inline fn Machine.step(
   claim @timers.lanes.none_fell_due(old state.timers, state.timers)
   claim offer.is_answered_by(result) and result.is_below(@hierarchy.nodes.size)
 
-  before = state.active
+  before = state
   var waiting = offered & handlers.sources, replaced: u64 = 0
   while waiting != 0 {
     decreases waiting
@@ -376,5 +381,5 @@ inline fn Machine.step(
   }
 
   proof all_have_had_turns(offer, replaced, state.active)  // No mode is waiting now.
-  Change { exits: before & replaced, entries: state.active & replaced }
+  Change { exits: before.active & replaced, entries: state.active & replaced }
 }

@@ -252,6 +252,16 @@ pub fn Timers.stopped(self, word: u64, mode: Bit) -> u64 {
   word & ~timer.lane.mask()
 }
 
+// The bit that's set while an active mode's timer is running. Returns none if it has no timer.
+pub fn Timers.flag(self, mode: Bit) -> Bit? {
+  claim (result is none) == (@length(mode) is none)
+  claim if result is some(at) {
+    every word: u64 { has_bit(word, at) == (@ticks(word, mode) is not none) }
+  }
+
+  (try @by_mode[mode]).lane.bottom
+}
+
 // The mode has to be active, or its lane may hold another mode's timer.
 pub fn Timers.ticks_left(self, word: u64, mode: Bit) -> Ticks? {
   claim if @ticks(word, mode) is some(left) {

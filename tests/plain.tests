@@ -69,6 +69,7 @@ fn Plain.passes(self, row: Row, facts: [Condition]) -> Bool {
     :unless(condition) => not facts.has(condition)
     :active(mode) => @active.has(mode)
     :inactive(mode) => not @active.has(mode)
+    :spent(mode) => @active.has(mode) and not @timers.has(mode)
   })
 }
 
@@ -151,7 +152,10 @@ pub fn problems(tree: Tree<Mode>, rows: [Row]) -> List<ChartError<Mode>> {
   for row in rows {
     var named: List<Mode> = [row.from, row.to]
     for guard in row.when {
-      if guard is :active(mode) | :inactive(mode) { named.push(mode) }
+      if guard is :active(mode) | :inactive(mode) | :spent(mode) { named.push(mode) }
+      if guard is :spent(mode) and seen.has(mode) and not timed.has(mode) {
+        found.push(:no_timer(mode))
+      }
     }
 
     for mode in named {

@@ -25,23 +25,24 @@ fn random_tree(edit rng: Rng, names: [Mode], timed: [Mode]) -> Tree<Mode> {
 
 fn pick<T: Copy>(edit rng: Rng, items: [T]) -> T { items[rng.below(items.size)] }
 
-fn random_guard(edit rng: Rng, names: [Mode]) -> Guard<Mode, Condition> {
-  match rng.below(4) {
+fn random_guard(edit rng: Rng, names: [Mode], timed: [Mode]) -> Guard<Mode, Condition> {
+  match rng.below(5) {
     0 => :holds(pick(edit rng, all_conditions))
     1 => :unless(pick(edit rng, all_conditions))
     2 => :active(pick(edit rng, names))
-    else => :inactive(pick(edit rng, names))
+    3 => :inactive(pick(edit rng, names))
+    else => :spent(pick(edit rng, timed))
   }
 }
 
 fn random_facts(edit rng: Rng) -> List<Condition> { rng.sample(all_conditions, rng.below(65)) }
 
-fn random_row(edit rng: Rng, names: [Mode]) -> Row {
+fn random_row(edit rng: Rng, names: [Mode], timed: [Mode]) -> Row {
   Row {
     from: pick(edit rng, names),
     on: if rng.below(3) == 0 { :timeout } else { :event(pick(edit rng, Event.all)) },
     to: pick(edit rng, names),
-    when: List.filled_by(rng.below(3), _ => random_guard(edit rng, names)),
+    when: List.filled_by(rng.below(3), _ => random_guard(edit rng, names, timed)),
   }
 }
 
@@ -50,7 +51,7 @@ fn random_description(edit rng: Rng) -> (Tree<Mode>, List<Row>) {
   names = rng.sample(all_modes, size)
   timed = rng.sample(names, min(size, 16))
   tree = random_tree(edit rng, names, timed)
-  rows = List.filled_by(3 * size, _ => random_row(edit rng, names))
+  rows = List.filled_by(3 * size, _ => random_row(edit rng, names, timed))
 
   (
     tree,
@@ -277,12 +278,14 @@ fn expect_right_verdict(tree: Tree<Mode>, rows: [Row]) {
 test "compile accepts every sound description, and names a real problem in any other" (seed: u32) {
   var rng = random.new(seed), tree = random_description(edit rng).0
   names = outer_first(tree)
-  for _ in 0..8 { expect_right_verdict(tree, [random_row(edit rng, names)]) }
+  for _ in 0..8 {
+    expect_right_verdict(tree, [random_row(edit rng, names, names)])
+  }
 
   var disturbed = copy tree
   for _ in 0..4 {
     disturb(edit rng, edit disturbed)
-    expect_right_verdict(disturbed, [random_row(edit rng, names)])
+    expect_right_verdict(disturbed, [random_row(edit rng, names, names)])
   }
 
   for _ in 0..4 {

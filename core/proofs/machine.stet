@@ -76,7 +76,9 @@ spec fn Offer.has_taken(self, source: Int, replaced: u64, now: u64) -> Bool {
   @choice(source) is some(rule)
     and @gives_turn_to(source)
     and rule.modes.clear & ~replaced == 0
-    and Change { exits: @active & replaced, entries: now & replaced }.includes(rule.modes, @active)
+    and Change { exits: @state.active & replaced, entries: now & replaced }.includes(
+      rule.modes, @state.active,
+    )
 }
 
 spec fn Offer.explains_all(self, replaced: u64, now: u64) -> Bool {
@@ -150,7 +152,7 @@ proof fn explaining_a_rule(
     if offer.has_taken(earlier, replaced, now) { offer.has_taken(earlier, more, after) }
   } by {
     if offer.choice(earlier) is some(taken) {
-      update_survives(taken.modes, rule.modes, offer.active, replaced, now)
+      update_survives(taken.modes, rule.modes, offer.state.active, replaced, now)
     }
   }
 
@@ -172,7 +174,7 @@ proof fn all_have_had_turns(offer: Offer, replaced: u64, now: u64) {
   require offer.handlers.by_source.size == offer.tree.nodes.size
   require offer.is_settled_except(0, replaced), offer.explains_all(replaced, now)
 
-  spec change = Change { exits: offer.active & replaced, entries: now & replaced }
+  spec change = Change { exits: offer.state.active & replaced, entries: now & replaced }
   claim offer.is_answered_by(change)
 
   // Both halves of the claim only need an explanation for some mode that was replaced.
@@ -204,14 +206,14 @@ proof fn timeout_keeps_timers(
     machine.has_needed_timers(after)
   }
 
-  prove every mode: Bit {
-    if has_bit(before.active, mode)
+  prove every mode: Bit, stopped: State {
+    if has_bit(stopped.active, mode)
         and machine.always_times_out(mode)
-        and machine.timeout_of(mode, before, conditions).is_answered_by(change) {
+        and machine.timeout_of(mode, stopped, conditions).is_answered_by(change) {
       has_bit(change.exits, mode)
     }
   } by {
-    timeout_leaves(machine, mode, before, conditions, change)
+    timeout_leaves(machine, mode, stopped, conditions, change)
   }
 }
 
