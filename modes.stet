@@ -126,8 +126,12 @@ fn Chart.add(edit self, transition: Transition<Mode, Event, Condition>) fails Ch
   source = @numbering.bit_of(transition.from)
   target = @numbering.bit_of(transition.to)
   guards = @compile_guards(transition.when)
-  event: Size? = if transition.on is :event(named) { named.position() } else { none }
-  @machine.add(event, source, target, guards) catch refusal {
+  trigger: machine.Trigger = match transition.on {
+    :event(event) => :event(event.position())
+    :timeout => :timeout
+  }
+
+  @machine.add(trigger, source, target, guards) catch refusal {
     match refusal {
       :crosses_parts => fail :crosses_parts(transition.from, transition.to)
       :no_timer => fail :no_timer(transition.from)

@@ -14,7 +14,7 @@ pub spec fn Machine.timer(self, state: State, mode: Int) -> u64? {
 pub spec fn Machine.always_times_out(self, mode: Bit) -> Bool {
   opaque
 
-  rules = @rules(none, mode)
+  rules = @rules(:timeout, mode)
   any last, rule in rules {
     rule.guards == Guards {} and every rank in 0..=last { has_bit(rules[rank].modes.clear, mode) }
   }

@@ -11,8 +11,8 @@ spec fn Chart.has_compiled(
   opaque
 
   0 <= done <= transitions.size
-    and (every event: Size?, source: Bit {
-      @machine.rule_count(event, source) == @count_from(transitions[..done], event, source)
+    and (every trigger: machine.Trigger, source: Bit {
+      @machine.rule_count(trigger, source) == @count_from(transitions[..done], trigger, source)
     })
     and every at in 0..done { @has_in_order(transitions, at) }
 }
@@ -27,20 +27,23 @@ spec fn Chart.has_in_order(
 
   transitions.get(at) is some(transition)
     and @numbering.find(transition.from) is some(source)
-    and @has_rule(transition, @count_from(transitions[..at], event_of(transition.on), source))
+    and @has_rule(transition, @count_from(transitions[..at], trigger_of(transition.on), source))
 }
 
 spec fn Chart.count_from(
   self,
   transitions: [Transition<Mode, Event, Condition>],
-  event: Size?,
+  trigger: machine.Trigger,
   source: Bit,
 ) -> Int {
-  transitions.count(each => event_of(each.on) == event and @numbering.find(each.from) == source)
+  transitions.count(each => trigger_of(each.on) == trigger and @numbering.find(each.from) == source)
 }
 
-spec fn event_of<Event: Enum>(trigger: Trigger<Event>) -> Size? {
-  if trigger is :event(event) { event.position() } else { none }
+spec fn trigger_of<Event: Enum>(on: Trigger<Event>) -> machine.Trigger {
+  match on {
+    :event(named) => :event(named.position())
+    :timeout => :timeout
+  }
 }
 
 spec fn Chart.has_rule(self, transition: Transition<Mode, Event, Condition>, rank: Int) -> Bool {
@@ -49,7 +52,7 @@ spec fn Chart.has_rule(self, transition: Transition<Mode, Event, Condition>, ran
   @numbering.find(transition.from) is some(from)
     and @numbering.find(transition.to) is some(to)
     and any guards: Guards {
-      @machine.has_rule(event_of(transition.on), from, rank, to, guards)
+      @machine.has_rule(trigger_of(transition.on), from, rank, to, guards)
         and mean_the_same(@numbering, @machine.timers, guards, transition.when)
         and (guards == Guards {}) == transition.when.is_empty()
     }
@@ -61,13 +64,13 @@ spec fn Chart.has_added(
   earlier: Chart<Mode, Event, Condition>,
   transition: Transition<Mode, Event, Condition>,
 ) -> Bool {
-  event = event_of(transition.on)
+  trigger = trigger_of(transition.on)
   identical(@numbering, earlier.numbering)
     and identical(@machine.hierarchy, earlier.machine.hierarchy)
     and identical(@machine.timers, earlier.machine.timers)
     and @numbering.find(transition.from) is some(source)
-    and @machine.has_added(earlier.machine, event, source)
-    and @has_rule(transition, earlier.machine.rule_count(event, source))
+    and @machine.has_added(earlier.machine, trigger, source)
+    and @has_rule(transition, earlier.machine.rule_count(trigger, source))
 }
 
 // Whether the caller gave a mode a timeout with no guards, and neither that one nor any of its

@@ -81,6 +81,8 @@ spec fn Rule.is_sound(self, source: Int, tree: Hierarchy, timers: Timers) -> Boo
     and timers.have_started(@timers.set, @modes.set)
 }
 
+pub type Trigger = event(Size) | timeout
+
 // The rules for one trigger. `sources` has the modes that have any, so a step looks at no others.
 type Handlers { sources: u64, by_source: List<List<Rule>> }
 
@@ -116,7 +118,7 @@ pub fn Machine.new(take hierarchy: Hierarchy, event_count: Size) -> Machine fail
   }
 
   claim if succeeds {
-    every event: Size?, source: Bit { result.rule_count(event, source) == 0 }
+    every trigger: Trigger, source: Bit { result.rule_count(trigger, source) == 0 }
   }
 
   timers = Timers(hierarchy)
@@ -126,26 +128,30 @@ pub fn Machine.new(take hierarchy: Hierarchy, event_count: Size) -> Machine fail
 
 pub spec fn Machine.event_count(self) -> Int { @by_event.size }
 
-spec fn Machine.rules(self, event: Size?, source: Bit) -> [Rule] {
-  handlers = if event is some(at) { @by_event.get(at) } else { some(@timeouts) }
+spec fn Machine.rules(self, trigger: Trigger, source: Bit) -> [Rule] {
+  handlers = match trigger {
+    :event(at) => @by_event.get(at)
+    :timeout => some(@timeouts)
+  }
+
   if handlers is some(found) { found.by_source.get(source) else [] } else { [] }
 }
 
-pub spec fn Machine.rule_count(self, event: Size?, source: Bit) -> Int {
-  @rules(event, source).size
+pub spec fn Machine.rule_count(self, trigger: Trigger, source: Bit) -> Int {
+  @rules(trigger, source).size
 }
 
 // Whether the source's rule of this rank has these guards, replaces no more and no less than it
 // should, and enters the target and otherwise first alternatives.
 pub spec fn Machine.has_rule(
   self,
-  event: Size?,
+  trigger: Trigger,
   source: Bit,
   rank: Int,
   target: Bit,
   guards: Guards,
 ) -> Bool {
-  @rules(event, source).get(rank) is some(rule)
+  @rules(trigger, source).get(rank) is some(rule)
     and rule.guards == guards
     and @hierarchy.is_reach(rule.modes.clear, source, target)
     and has_bit(rule.modes.clear, source) == not @hierarchy.is_inside(target, source)
@@ -154,27 +160,25 @@ pub spec fn Machine.has_rule(
 }
 
 // Whether its only new rule is the source's last for this trigger.
-pub spec fn Machine.has_added(self, earlier: Machine, event: Size?, source: Bit) -> Bool {
-  @rules(event, source).last() is some(rule) and every trigger: Size?, mode: Bit {
-    @rules(trigger, mode)
-      == earlier.rules(trigger, mode)
-        + if trigger == event and mode == source { [rule] } else { [] }
+pub spec fn Machine.has_added(self, earlier: Machine, trigger: Trigger, source: Bit) -> Bool {
+  @rules(trigger, source).last() is some(rule) and every other: Trigger, mode: Bit {
+    @rules(other, mode)
+      == earlier.rules(other, mode) + if other == trigger and mode == source { [rule] } else { [] }
   }
 }
 
-// Compiles a transition, which is on a timeout if it has no event. It ranks below those that its
-// source already has.
-pub fn Machine.add(edit self, event: Size?, source: Bit, target: Bit, guards: Guards)
+// Compiles a transition. It ranks below those that its source already has.
+pub fn Machine.add(edit self, trigger: Trigger, source: Bit, target: Bit, guards: Guards)
     fails Refusal {
   claim identical(@hierarchy, old @hierarchy)
     and identical(@timers, old @timers)
     and @event_count() == (old self).event_count()
-  claim if succeeds { @has_added(old self, event, source) }
+  claim if succeeds { @has_added(old self, trigger, source) }
   claim if succeeds {
-    @has_rule(event, source, (old self).rule_count(event, source), target, guards)
+    @has_rule(trigger, source, (old self).rule_count(trigger, source), target, guards)
   }
 
-  if event is none and @hierarchy.nodes[source].timer is none { fail :no_timer }
+  if trigger is :timeout and @hierarchy.nodes[source].timer is none { fail :no_timer }
 
   replaced = @hierarchy.replaced(source, target) else fail :crosses_parts
   wanted = @hierarchy.configuration_with(target)
@@ -189,7 +193,11 @@ pub fn Machine.add(edit self, event: Size?, source: Bit, target: Bit, guards: Gu
     prove overlap(wanted, replaced)
   }
 
-  edit handlers = if event is some(at) { @by_event[at] } else { @timeouts }
+  edit handlers = match trigger {
+    :event(at) => @by_event[at]
+    :timeout => @timeouts
+  }
+
   handlers.sources |= bit(source)
   handlers.by_source[source].push(rule)
 }

@@ -36,14 +36,14 @@ proof fn compiling_one_more<Mode: Enum, Event: Enum, Condition: Enum>(
   prove every at in 0..done { chart.has_in_order(transitions, at) } by {
     kept = transitions[at]
     if earlier.numbering.find(kept.from) is some(source) {
-      rank = earlier.count_from(transitions[..at], event_of(kept.on), source)
+      rank = earlier.count_from(transitions[..at], trigger_of(kept.on), source)
       adding_keeps_rules(earlier, chart, transitions[done], kept, rank)
     }
   }
 
-  prove every event: Size?, source: Bit {
-    chart.machine.rule_count(event, source)
-      == chart.count_from(transitions[..done + 1], event, source)
+  prove every trigger: machine.Trigger, source: Bit {
+    chart.machine.rule_count(trigger, source)
+      == chart.count_from(transitions[..done + 1], trigger, source)
   }
 }
 
@@ -81,7 +81,7 @@ proof fn timeouts_stay_as_written<Mode: Enum, Event: Enum, Condition: Enum>(
   claim chart.times_out_as_written(transitions[..done + 1], mode)
 
   added = transitions[done]
-  event = event_of(added.on)
+  trigger = trigger_of(added.on)
   is_ours = chart.is_timeout_of(added, mode)
   all_leave = earlier.timeouts_all_leave(transitions[..done], mode)
     and not (is_ours and chart.goes_inside(added, mode))
@@ -92,15 +92,15 @@ proof fn timeouts_stay_as_written<Mode: Enum, Event: Enum, Condition: Enum>(
   prove chart.always_times_out(transitions[..done + 1], mode) == is_sure
   if chart.numbering.find(added.from) is some(source)
       and chart.numbering.find(added.to) is some(target) {
-    rank = earlier.machine.rule_count(event, source)
+    rank = earlier.machine.rule_count(trigger, source)
     prove every guards: Guards {
-      if chart.machine.has_rule(event, source, rank, target, guards)
+      if chart.machine.has_rule(trigger, source, rank, target, guards)
           and (guards == Guards {}) == added.when.is_empty() {
         chart.machine.timeouts_all_leave(mode) == all_leave
           and chart.machine.always_times_out(mode) == is_sure
       }
     } by {
-      machine.adding_a_rule(earlier.machine, chart.machine, event, source, target, guards, mode)
+      machine.adding_a_rule(earlier.machine, chart.machine, trigger, source, target, guards, mode)
     }
   }
 }

@@ -242,23 +242,23 @@ proof fn timeout_leaves(
 pub spec fn Machine.timeouts_all_leave(self, mode: Bit) -> Bool {
   opaque
 
-  every rule in @rules(none, mode) { has_bit(rule.modes.clear, mode) }
+  every rule in @rules(:timeout, mode) { has_bit(rule.modes.clear, mode) }
 }
 
 // What a new rule does to whether `mode` always times out.
 pub proof fn adding_a_rule(
   earlier: Machine,
   machine: Machine,
-  event: Size?,
+  trigger: Trigger,
   source: Bit,
   target: Bit,
   guards: Guards,
   mode: Bit,
 ) {
-  require machine.has_added(earlier, event, source)
-  require machine.has_rule(event, source, earlier.rule_count(event, source), target, guards)
+  require machine.has_added(earlier, trigger, source)
+  require machine.has_rule(trigger, source, earlier.rule_count(trigger, source), target, guards)
 
-  spec is_ours = event is none and source == mode
+  spec is_ours = trigger is :timeout and source == mode
   claim machine.timeouts_all_leave(mode)
     == (earlier.timeouts_all_leave(mode)
       and not (is_ours and machine.hierarchy.is_inside(target, mode)))
