@@ -129,6 +129,7 @@ fn Chart.add(edit self, transition: Transition<Mode, Event, Condition>) fails Ch
   trigger: machine.Trigger = match transition.on {
     :event(event) => :event(event.position())
     :timeout => :timeout
+    :automatic => :automatic
   }
 
   @machine.add(trigger, source, target, guards) catch refusal {
@@ -232,8 +233,9 @@ pub fn Chart.send(
   step.of(@machine.send(edit controller.state, event.position(), conditions.word), @numbering.modes)
 }
 
-// Lets time pass, and calls `perform` with the step of each timeout, in order. A timer that one of
-// those steps starts counts from that moment, so the result is the same as for one tick at a time.
+// Lets time pass, and calls `perform` with each automatic step and the step of each timeout, in
+// order. A timer that one of those steps starts counts from that moment, so the result is the same
+// as for one tick at a time.
 pub fn Chart.advance(
   self,
   edit controller: Controller<Mode>,
@@ -265,9 +267,9 @@ pub fn Chart.advance(
   }
 }
 
-// Does what `advance` does a timeout at a time, for actions that may fail, send events or change
-// the conditions. It takes the time that passed off `ticks`. Call it until it returns none, even
-// once `ticks` is 0, since several timers can run out together.
+// Does what `advance` does a step at a time, for actions that may fail, send events or change the
+// conditions. It takes the time that passed off `ticks`. Call it until it returns none, even once
+// `ticks` is 0, since several timers can run out together, and automatic steps take no time.
 pub fn Chart.next_timeout(
   self,
   edit controller: Controller<Mode>,
@@ -302,7 +304,21 @@ pub fn Chart.next_timeout(
   step.of(change, @numbering.modes)
 }
 
-// How long the caller may sleep if no event comes. Returns none if no timer is running.
+// A controller is restless if more than 64 automatic steps would follow in a row, and it then takes
+// none of them. This returns the first mode that the 65th would leave, or none if it isn't
+// restless.
+pub fn Chart.restless_mode(
+  self,
+  controller: Controller<Mode>,
+  conditions: Conditions<Condition>,
+) -> Mode? {
+  require @can_run(controller)
+
+  @numbering.modes[try @machine.restless_mode(controller.state, conditions.word)]
+}
+
+// How long the caller may sleep if no event comes. It only counts timers, and returns none if none
+// is running.
 pub fn Chart.ticks_until_timeout(self, controller: Controller<Mode>) -> Ticks? {
   require @can_run(controller)
   claim if @is_valid(controller) { @machine.is_soonest(controller.state, result) }

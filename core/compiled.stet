@@ -43,6 +43,7 @@ spec fn trigger_of<Event: Enum>(on: Trigger<Event>) -> machine.Trigger {
   match on {
     :event(named) => :event(named.position())
     :timeout => :timeout
+    :automatic => :automatic
   }
 }
 

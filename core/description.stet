@@ -11,8 +11,9 @@ pub data Tree<Mode: Enum> {
   timer: TimerLength?,
 }
 
-// A timeout is that of the transition's own `from` mode, and no other mode sees it.
-pub type Trigger<Event: Enum> = event(Event) | timeout
+// A timeout is that of the transition's own `from` mode, and no other mode sees it. An automatic
+// transition needs nothing but its guards, and is taken when ticks pass, even 0.
+pub type Trigger<Event: Enum> = event(Event) | timeout | automatic
 
 // A test of the caller's conditions, or of the modes and timers as they were before the step. A
 // mode is spent if it's active and its timer has stopped, which it has from its timeout's step on.

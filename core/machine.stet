@@ -1,13 +1,16 @@
 // Runs a chart. Modes are bits here, events are numbers and transitions are masks.
 part behavior, proofs/machine
 
-import ./bits { Bit, bit, has, overlap }
+import ./bits { Bit, bit, has, highest, overlap }
 import ./hierarchy { Hierarchy, Ticks, replacing_obeys, root }
 import ./lanes as lane_word { has_counted }
 import ./timers {
   Timers, TooWide, active_modes_are_apart, counting_down, due_lane_has_a_mode, fewer_are_due,
   nothing_starts_due, region_is_isolated, replacing_timers, running_lanes_are_owned, stopping,
 }
+
+// A machine that would take more automatic steps than this in a row is restless, and takes none.
+const max_automatic_steps = 64
 
 pub data State { active: u64, timers: u64 }
 
@@ -81,7 +84,7 @@ spec fn Rule.is_sound(self, source: Int, tree: Hierarchy, timers: Timers) -> Boo
     and timers.have_started(@timers.set, @modes.set)
 }
 
-pub type Trigger = event(Size) | timeout
+pub type Trigger = event(Size) | timeout | automatic
 
 // The rules for one trigger. `sources` has the modes that have any, so a step looks at no others.
 type Handlers { sources: u64, by_source: List<List<Rule>> }
@@ -101,10 +104,12 @@ pub type Machine {
   pub readonly timers: Timers,
   by_event: List<Handlers>,
   timeouts: Handlers,
+  automatic: Handlers,
 }
   claim @hierarchy.is_complete() and @timers.suit(@hierarchy)
   claim every handlers in @by_event { handlers.are_sound(@hierarchy, @timers) }
   claim @timeouts.are_sound(@hierarchy, @timers)
+  claim @automatic.are_sound(@hierarchy, @timers)
   claim every mode in 0..64 {
     if has_bit(@timeouts.sources, mode) { @timers.length(mode) is not none }
   }
@@ -123,7 +128,8 @@ pub fn Machine.new(take hierarchy: Hierarchy, event_count: Size) -> Machine fail
 
   timers = Timers(hierarchy)
   empty = Handlers { sources: 0, by_source: List.filled(hierarchy.nodes.size, []) }
-  Machine { hierarchy, timers, by_event: List.filled(event_count, empty), timeouts: empty }
+  by_event = List.filled(event_count, empty)
+  Machine { hierarchy, timers, by_event, timeouts: empty, automatic: empty }
 }
 
 pub spec fn Machine.event_count(self) -> Int { @by_event.size }
@@ -132,6 +138,7 @@ spec fn Machine.rules(self, trigger: Trigger, source: Bit) -> [Rule] {
   handlers = match trigger {
     :event(at) => @by_event.get(at)
     :timeout => some(@timeouts)
+    :automatic => some(@automatic)
   }
 
   if handlers is some(found) { found.by_source.get(source) else [] } else { [] }
@@ -196,6 +203,7 @@ pub fn Machine.add(edit self, trigger: Trigger, source: Bit, target: Bit, guards
   edit handlers = match trigger {
     :event(at) => @by_event[at]
     :timeout => @timeouts
+    :automatic => @automatic
   }
 
   handlers.sources |= bit(source)
@@ -264,8 +272,8 @@ pub fn Machine.ticks_until_timeout(self, state: State) -> Ticks? {
 // The lanes that are due. As a number, this falls with each timeout until time moves on.
 pub spec fn Machine.due(self, state: State) -> u64 { @timers.lanes.due(state.timers) }
 
-// Spends `ticks` until a timer is due, and delivers that one timeout. Returns none once they're all
-// spent and nothing is due.
+// Takes the automatic step that's waiting. If there's none, it spends `ticks` until a timer is due,
+// and delivers that one timeout. Returns none once they're all spent and nothing is due.
 pub inline fn Machine.next_timeout(
   self,
   edit state: State,
@@ -289,6 +297,12 @@ pub inline fn Machine.next_timeout(
     }
   }
 
+  // Guards don't see how long a timer has left, so no step starts to wait while the ticks pass.
+  if (state.active & @automatic.sources) != 0 and @waiting_step(state, conditions) is some(move) {
+    state = move.state
+    return move.change
+  }
+
   lanes = @timers.lanes
   if lanes.due(state.timers) == 0 {
     // Every running lane has at least a tick left, so a single tick needs no search.
@@ -304,6 +318,29 @@ pub inline fn Machine.next_timeout(
   }
 
   @deliver_timeout(edit state, conditions)
+}
+
+// A step that hasn't been taken yet, and the state that it would lead to.
+data Move { change: Change, state: State }
+
+// Nothing remembers how many steps have been taken in a row, so each one looks ahead for itself.
+fn Machine.waiting_step(self, state: State, conditions: u64) -> Move? {
+  move = try @automatic_step(state, conditions)
+  if @restless_mode(state, conditions) is none { move } else { none }
+}
+
+// The first mode that the step past the limit would leave, or none if the machine rests before it.
+pub fn Machine.restless_mode(self, state: State, conditions: u64) -> Bit? {
+  var ahead = state
+  for _ in 0..max_automatic_steps { ahead = (try @automatic_step(ahead, conditions)).state }
+  highest((try @automatic_step(ahead, conditions)).change.exits)
+}
+
+// Returns none at rest. Every transition leaves some mode, so that's when a step would leave none.
+fn Machine.automatic_step(self, state: State, conditions: u64) -> Move? {
+  var next = state
+  change = @step(edit next, @automatic, state.active, conditions)
+  if change.exits == 0 { none } else { Move { change, state: next } }
 }
 
 // Timeouts that are due together get a step each. In a shared step, an inner one would take

@@ -24,7 +24,14 @@ const other_trees: List<Tree<Mode>> = [
   all_of(:compressor, [delayed, running]),
 ]
 
-type Call = send | advance | next_timeout | is_active | ticks_left | ticks_until_timeout
+type Call =
+  | send
+  | advance
+  | next_timeout
+  | restless_mode
+  | is_active
+  | ticks_left
+  | ticks_until_timeout
 
 fn make(call: Call, chart: Chart<Mode, Event>, take controller: Controller<Mode>) {
   var ticks: modes.Ticks = 180
@@ -32,6 +39,7 @@ fn make(call: Call, chart: Chart<Mode, Event>, take controller: Controller<Mode>
     :send => _ = chart.send(edit controller, :go, Conditions.of([]))
     :advance => chart.advance(edit controller, ticks, Conditions.of([]), _ => {})
     :next_timeout => _ = chart.next_timeout(edit controller, edit ticks, Conditions.of([]))
+    :restless_mode => _ = chart.restless_mode(controller, Conditions.of([]))
     :is_active => _ = chart.is_active(controller, :delayed)
     :ticks_left => _ = chart.ticks_left(controller, :delayed)
     :ticks_until_timeout => _ = chart.ticks_until_timeout(controller)
