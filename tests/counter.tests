@@ -1,5 +1,5 @@
 // A counter that runs by automatic steps alone, to find the limit on how many may come in a row.
-import modes { Chart, Conditions, Transition, all_of, leaf, one_of }
+import modes { Chart, Conditions, Ticks, Transition, all_of, leaf, one_of }
 import ./helpers { Numbered }
 
 type Mode = Numbered<64>
@@ -47,4 +47,17 @@ test "a controller that would take 65 takes none, and names the mode that the la
   chart.advance(edit controller, 0, Conditions.of([]), _ => steps += 1)
   expect steps == 0 and controller.save() == chart.start().0.save()
   expect chart.restless_mode(controller, Conditions.of([])) == unit(4)
+}
+
+test "a counter of any size takes all of its steps or none, though it's restored after each" {
+  (units, tens) = (each(2..10), each(2..34))
+  chart = counter(units, tens)
+  var controller = chart.start().0, steps = 0, ticks: Ticks = 0
+  while chart.next_timeout(edit controller, edit ticks, Conditions.of([])) is not none {
+    steps += 1
+    controller = chart.restore(controller.save())
+  }
+
+  needed = units * tens - 1
+  expect steps == if needed <= 64 { needed } else { 0 }
 }

@@ -23,11 +23,17 @@ pub fn Plain.start(edit self) -> List<Action<Mode>> {
 }
 
 pub fn Plain.send(edit self, event: Event, facts: [Condition]) -> List<Action<Mode>> {
-  @follow(@choose(@tree, event, facts))
+  @follow(@choose(@tree, :event(event), facts))
 }
 
-// Returns the actions of each timeout.
-pub fn Plain.tick(edit self, facts: [Condition]) -> List<List<Action<Mode>>> {
+// Goes a tick at a time, and returns the actions of each step.
+pub fn Plain.advance(edit self, ticks: Int, facts: [Condition]) -> List<List<Action<Mode>>> {
+  var steps = @settle(facts)
+  for _ in 0..ticks { steps += @tick(facts) }
+  steps
+}
+
+fn Plain.tick(edit self, facts: [Condition]) -> List<List<Action<Mode>>> {
   for _, edit left in @timers { left -= 1 }
 
   var steps = List<List<Action<Mode>>>()
@@ -36,13 +42,45 @@ pub fn Plain.tick(edit self, facts: [Condition]) -> List<List<Action<Mode>>> {
     if @timers.get(mode) != 0 { continue }
     _ = @timers.swap_remove(mode)
     steps.push(@follow(@first_enabled(mode, :timeout, facts)))
+    steps += @settle(facts)
   }
 
   steps
 }
 
-// Skips to the next timeout, if it comes within `ticks`, and returns its actions.
+// Takes all the automatic steps that follow, or none if there are too many.
+pub fn Plain.settle(edit self, facts: [Condition]) -> List<List<Action<Mode>>> {
+  (steps, after) = @try_automatic_steps(facts)
+  if steps.size > 64 { return [] }
+  self = after
+  steps
+}
+
+pub fn Plain.restless_mode(self, facts: [Condition]) -> Mode? {
+  actions = try @try_automatic_steps(facts).0.get(64)
+  :exit(mode) = actions[0] else panic("a step begins with an exit")
+  mode
+}
+
+// Returns the first 65 automatic steps that would follow, and where they would lead.
+fn Plain.try_automatic_steps(self, facts: [Condition]) -> (List<List<Action<Mode>>>, Plain) {
+  var trial = Plain { ..self, rows: @rows.filter(row => row.on == :automatic) }
+  var steps = List<List<Action<Mode>>>()
+  while steps.size < 65 {
+    enabled = trial.choose(@tree, :automatic, facts)
+    if enabled.is_empty() { break }
+    steps.push(trial.follow(enabled))
+  }
+
+  (steps, Plain { ..trial, rows: @rows })
+}
+
+// Takes one automatic step, or else skips to the next timeout if it comes within `ticks`.
 pub fn Plain.next_timeout(edit self, edit ticks: Int, facts: [Condition]) -> List<Action<Mode>>? {
+  if 1 <= @try_automatic_steps(facts).0.size <= 64 {
+    return @follow(@choose(@tree, :automatic, facts))
+  }
+
   passed = min(ticks, @timers.values().min() else ticks)
   ticks -= passed
   for _, edit left in @timers { left -= passed }
@@ -52,11 +90,11 @@ pub fn Plain.next_timeout(edit self, edit ticks: Int, facts: [Condition]) -> Lis
   @follow(@first_enabled(mode, :timeout, facts))
 }
 
-// A group only gets an event that nothing inside it wants.
-fn Plain.choose(self, tree: Tree<Mode>, event: Event, facts: [Condition]) -> List<Row> {
+// A group only gets a trigger that nothing inside it wants.
+fn Plain.choose(self, tree: Tree<Mode>, trigger: Trigger<Event>, facts: [Condition]) -> List<Row> {
   if not @active.has(tree.mode) { return [] }
-  inner = tree.children.flat_map(child => @choose(child, event, facts))
-  if inner.is_empty() { @first_enabled(tree.mode, :event(event), facts) } else { inner }
+  inner = tree.children.flat_map(child => @choose(child, trigger, facts))
+  if inner.is_empty() { @first_enabled(tree.mode, trigger, facts) } else { inner }
 }
 
 fn Plain.first_enabled(self, mode: Mode, trigger: Trigger<Event>, facts: [Condition]) -> List<Row> {

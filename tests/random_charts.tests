@@ -46,12 +46,21 @@ fn random_row(edit rng: Rng, names: [Mode], timed: [Mode]) -> Row {
   }
 }
 
+// Each has a guard that its target is inactive, or else nearly every chart would be restless.
+fn random_automatic_row(edit rng: Rng, names: [Mode], timed: [Mode]) -> Row {
+  row = random_row(edit rng, names, timed)
+  Row { ..row, on: :automatic, when: row.when + [:inactive(row.to)] }
+}
+
 fn random_description(edit rng: Rng) -> (Tree<Mode>, List<Row>) {
   size = pick(edit rng, [1, 4, 8, 8, 16, 16, 32, 64])
   names = rng.sample(all_modes, size)
   timed = rng.sample(names, min(size, 16))
   tree = random_tree(edit rng, names, timed)
-  rows = List.filled_by(3 * size, _ => random_row(edit rng, names, timed))
+  var rows = List.filled_by(3 * size, _ => random_row(edit rng, names, timed))
+  for _ in 0..pick(edit rng, [0, 0, size, 2 * size]) {
+    rows.push(random_automatic_row(edit rng, names, timed))
+  }
 
   (
     tree,
@@ -77,13 +86,13 @@ test "a controller that's saved and restored at every turn agrees with the plain
       expect chart.send(edit controller, event, Conditions.of(facts)).list()
         == plain.send(event, facts)
     } else {
-      var steps = List<List<Action<Mode>>>(), expected = List<List<Action<Mode>>>()
+      var steps = List<List<Action<Mode>>>()
       ticks = pick(edit rng, [0, 1, 1, 2, 3, 9])
       chart.advance(edit controller, ticks, Conditions.of(facts), step => steps.push(step.list()))
-      for _ in 0..ticks { expected += plain.tick(facts) }
-      expect steps == expected
+      expect steps == plain.advance(ticks, facts)
     }
 
+    expect chart.restless_mode(controller, Conditions.of(facts)) == plain.restless_mode(facts)
     controller = chart.restore(controller.save())
     expect_agreement(chart, controller, plain)
   }
@@ -158,7 +167,7 @@ test "one long advance gives the same steps as the waits that it adds up" (seed:
 
   for _ in 0..10 {
     facts = random_facts(edit rng)
-    var steps = List<List<Action<Mode>>>(), expected = List<List<Action<Mode>>>(), ticks = 0
+    var steps = List<List<Action<Mode>>>(), expected = plain.settle(facts), ticks = 0
 
     // No wait goes past a timeout, since a short timer that restarts could fill a long one.
     for _ in 0..rng.below(6) {
@@ -171,6 +180,34 @@ test "one long advance gives the same steps as the waits that it adds up" (seed:
     chart.advance(edit controller, ticks, Conditions.of(facts), step => steps.push(step.list()))
     expect steps == expected
     expect_agreement(chart, controller, plain)
+  }
+}
+
+test "any ticks leave a controller with no step waiting, however they're batched or saved" (
+  seed: u32,
+) {
+  var rng = random.new(seed)
+  (tree, rows) = random_description(edit rng)
+  chart = Chart<Mode, Event, Condition>.compile(tree, rows)
+  var whole = chart.start().0, split = chart.start().0
+
+  for _ in 0..20 {
+    facts = Conditions.of(random_facts(edit rng))
+    batches = List.filled_by(1 + rng.below(4), _ => rng.below(6))
+    var steps = List<List<Action<Mode>>>(), split_steps = List<List<Action<Mode>>>()
+    chart.advance(edit whole, batches.sum(), facts, step => steps.push(step.list()))
+    for batch in batches {
+      var ticks: Ticks = batch
+      while chart.next_timeout(edit split, edit ticks, facts) is some(step) {
+        split_steps.push(step.list())
+        split = chart.restore(split.save())
+      }
+    }
+
+    expect split_steps == steps and split.save() == whole.save()
+
+    var no_ticks: Ticks = 0
+    expect chart.next_timeout(edit whole, edit no_ticks, facts) is none
   }
 }
 
@@ -193,12 +230,12 @@ test "a live controller that changes charts at every turn agrees with the plain 
 
     var steps = List<List<Action<Mode>>>()
     chart.advance(edit controller, 2, Conditions.of(facts), step => steps.push(step.list()))
-    expect steps == plain.tick(facts) + plain.tick(facts)
+    expect steps == plain.advance(2, facts)
     expect_agreement(chart, controller, plain)
   }
 }
 
-// Saves a controller after each event and each timeout.
+// Saves a controller after each step.
 fn random_saves(edit rng: Rng, chart: Chart<Mode, Event, Condition>) -> List<(u64, u64)> {
   var controller = chart.start().0, saves: List<(u64, u64)> = [controller.save()]
   for _ in 0..20 {
