@@ -13,7 +13,6 @@ type Mode =
   | defrosting
   | compressor
   | delayed
-  | ready
   | running
 
 type Event = demand | satisfied | thawed | overpressure | reset
@@ -24,7 +23,7 @@ const tree: Tree<Mode> = one_of(:pump, [
   all_of(:on, [
     one_of(:duty, [leaf(:idle), leaf(:heating)]),
     one_of(:coil, [leaf(:clear, timer: 2700), leaf(:defrosting, timer: 600)]),
-    one_of(:compressor, [leaf(:delayed, timer: 180), leaf(:ready), leaf(:running)]),
+    one_of(:compressor, [leaf(:delayed, timer: 180), leaf(:running)]),
   ]),
   leaf(:tripped),
 ])
@@ -34,16 +33,20 @@ const chart = Chart<Mode, Event, Condition>.compile(tree, [
   Row { from: :idle, on: :event(:demand), to: :heating },
   Row { from: :heating, on: :event(:satisfied), to: :idle },
 
-  // Look for frost every 45 minutes, and defrost for at most 10.
+  // Look for frost every 45 minutes, and defrost for at most 10, while the compressor runs.
   Row { from: :clear, on: :timeout, to: :defrosting, when: [:holds(:frost), :active(:running)] },
   Row { from: :clear, on: :timeout, to: :clear },
   Row { from: :defrosting, on: :event(:thawed), to: :clear },
   Row { from: :defrosting, on: :timeout, to: :clear },
+  Row { from: :defrosting, on: :automatic, to: :clear, when: [:inactive(:running)] },
 
-  // The compressor rests for three minutes before each start.
-  Row { from: :delayed, on: :timeout, to: :running, when: [:active(:heating)] },
-  Row { from: :delayed, on: :timeout, to: :ready },
-  Row { from: :ready, on: :event(:demand), to: :running },
+  // The compressor rests for three minutes before each start, and then until it's needed and safe.
+  Row {
+    from: :delayed,
+    on: :automatic,
+    to: :running,
+    when: [:spent(:delayed), :active(:heating), :unless(:high_pressure)],
+  },
   Row { from: :running, on: :event(:satisfied), to: :delayed },
 
   // A trip stops every part.
@@ -61,9 +64,15 @@ fn perform(step: Step<Mode>) {
   if not actions.is_empty() { Console.print("    {actions.join(" ")}") }
 }
 
+// Takes the automatic steps that are waiting, which starting, restoring and events don't.
+fn settle(edit pump: Controller<Mode>, sensors: [Condition]) {
+  chart.advance(edit pump, 0, Conditions.of(sensors), perform)
+}
+
 fn send(edit pump: Controller<Mode>, event: Event, sensors: [Condition] = []) {
   Console.print("{event}, with {sensors}")
   perform(chart.send(edit pump, event, Conditions.of(sensors)))
+  settle(edit pump, sensors)
 }
 
 fn wait(edit pump: Controller<Mode>, seconds: Ticks, sensors: [Condition] = []) {
@@ -75,6 +84,7 @@ fn main() {
   var (pump, first_step) = chart.start()
   Console.print("power on")
   perform(first_step)
+  settle(edit pump, sensors: [])
   send(edit pump, :demand)
   wait(edit pump, 2700, [:frost])
   send(edit pump, :satisfied)
@@ -84,10 +94,12 @@ fn main() {
   saved = pump.save()
   Console.print("saved as {saved}")
   pump = chart.restore(saved)
+  settle(edit pump, sensors: [])
   Console.print("restored in {Mode.all.filter(mode => chart.is_active(pump, mode))}")
 
-  wait(edit pump, 120)
-  send(edit pump, :thawed)
+  wait(edit pump, 119)
+  wait(edit pump, 1, [:high_pressure])
+  wait(edit pump, 0)
   send(edit pump, :overpressure, [:high_pressure])
   send(edit pump, :reset, [:high_pressure])
   send(edit pump, :reset)
