@@ -71,6 +71,9 @@ fn time<E>(
   start = Clock.monotonic()
   for turn in 0..calls { sum += call(edit controller, turn) }
   nanoseconds = (Clock.monotonic() - start).float_seconds() * 1e9 / F64(calls)
+
+  // If nothing read the timers, the compiler could drop an event's work on them.
+  sum += Int(controller.save().1 % 1000)
   Console.print("{name.pad_end(36)}{nanoseconds.to_fixed(1).pad_start(9)} ns  (checksum {sum})")
 }
 

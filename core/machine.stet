@@ -1,6 +1,7 @@
 // Runs a chart. Modes are bits here, events are numbers and transitions are masks.
 part behavior, proofs/machine
 
+import hint
 import ./bits { Bit, bit, has, highest, overlap }
 import ./hierarchy { Hierarchy, Ticks, replacing_obeys, root }
 import ./lanes as lane_word { has_counted }
@@ -23,13 +24,12 @@ pub spec fn Change.is_below(self, size: Int) -> Bool {
   }
 }
 
-// What a transition asks of a word: the bits that have to be set, and those that have to be clear.
-pub data Test { ones: u64 = 0, zeros: u64 = 0 }
+// What a transition asks of a word: under `mask`, it has to equal `wanted`. A bit that has to be
+// both set and clear is wanted but left out of the mask, so that no word will do.
+pub data Test { mask: u64 = 0, wanted: u64 = 0 }
 
 pub spec fn Test.is_met(self, word: u64) -> Bool {
-  every at in 0..64 {
-    if has_bit(word, at) { not has_bit(@zeros, at) } else { not has_bit(@ones, at) }
-  }
+  every at in 0..64 { has_bit(word & @mask, at) == has_bit(@wanted, at) }
 }
 
 pub fn Test.ask(edit self, at: Bit, is_set: Bool) {
@@ -37,13 +37,15 @@ pub fn Test.ask(edit self, at: Bit, is_set: Bool) {
     @is_met(word) == ((old self).is_met(word) and has_bit(word, at) == is_set)
   }
 
-  if is_set { @ones |= bit(at) } else { @zeros |= bit(at) }
+  var zeros = @mask ^ @wanted
+  if is_set { @wanted |= bit(at) } else { zeros |= bit(at) }
+  @mask = zeros ^ @wanted
 }
 
 fn Test.wrong_bits(self, word: u64) -> u64 {
   claim (result == 0) == @is_met(word)
 
-  (~word & @ones) | (word & @zeros)
+  (word & @mask) ^ @wanted
 }
 
 // `stopped` has the flags of the lanes that mustn't be running.
@@ -325,6 +327,8 @@ data Move { change: Change, state: State }
 
 // Nothing remembers how many steps have been taken in a row, so each one looks ahead for itself.
 fn Machine.waiting_step(self, state: State, conditions: u64) -> Move? {
+  hint.no_inline()  // Inlined, it slows down the ticks of charts that have no automatic steps.
+
   move = try @automatic_step(state, conditions)
   if @restless_mode(state, conditions) is none { move } else { none }
 }
@@ -385,8 +389,10 @@ inline fn Machine.step(
   claim @timers.lanes.none_fell_due(old state.timers, state.timers)
   claim offer.is_answered_by(result) and result.is_below(@hierarchy.nodes.size)
 
-  before = state
   var waiting = offered & handlers.sources, replaced: u64 = 0
+  if waiting == 0 { return Change { exits: 0, entries: 0 } }
+
+  before = state
   while waiting != 0 {
     decreases waiting
     invariant every mode in 0..64 {

@@ -28,6 +28,16 @@ test "every guard has to pass" {
   expect not passes([:holds(:cold), :unless(:cold)], true_ones)
 }
 
+test "guards that repeat or contradict each other all have to pass, in any order" {
+  true_ones: List<Condition> = each([], [:cold])
+  asked = [each(false, true), each(false, true), each(false, true)]
+  when = asked.map(is_cold => {
+    if is_cold { Guard<Mode, Condition>.holds(:cold) } else { :unless(:cold) }
+  })
+
+  expect passes(when, true_ones) == asked.all(is_cold => is_cold == true_ones.has(:cold))
+}
+
 test "a guard can test the modes of another part" {
   expect passes([:active(:heating), :inactive(:defrosting)], [])
   expect not passes([:active(:defrosting)], [])
