@@ -1,6 +1,6 @@
 // Times a chart that's as large as they come. It has 64 modes in nine parallel rings, and nine
 // timers that take 63 bits.
-import modes { Chart, Conditions, Controller, Enum, Step, Transition, all_of, leaf, one_of }
+import modes { Chart, Conditions, Controller, Enum, Guard, Step, Transition, all_of, leaf, one_of }
 import random
 
 const ring_count = 9
@@ -25,7 +25,7 @@ fn member(ring: Size, place: Size) -> Id {
   Id { number: group(ring).number + 1 + place % ring_size }
 }
 
-fn compile() -> Chart<Id, Id> {
+fn compile(more_rows: [Row] = []) -> Chart<Id, Id> {
   rings = List.filled_by(ring_count, ring => {
     one_of(
       group(ring),
@@ -45,7 +45,24 @@ fn compile() -> Chart<Id, Id> {
     }
   }
 
-  Chart.compile(all_of(Id { number: 0 }, rings), rows)
+  Chart.compile(all_of(Id { number: 0 }, rings), rows + more_rows)
+}
+
+// Every ring turns automatically, whenever these guards pass.
+fn automatic_rows(when: [Guard<Id>]) -> List<Row> {
+  var rows = List<Row>()
+  for ring in 0..ring_count {
+    for place in 0..ring_size {
+      rows.push(Row {
+        from: member(ring, place),
+        on: :automatic,
+        to: member(ring, place + 1),
+        when,
+      })
+    }
+  }
+
+  rows
 }
 
 // Reads every action, so that the compiler can't drop the work.
@@ -112,6 +129,21 @@ fn main() {
     chart,
     many / 1000,
     (edit it, _) => advance(chart, edit it, 1000),
+  )
+
+  resting = compile(automatic_rows([:inactive(group(0))]))
+  restless = compile(automatic_rows([]))
+  time(
+    "a tick, with nine parts at rest",
+    resting,
+    many / 10,
+    (edit it, _) => advance(resting, edit it, 1),
+  )
+  time(
+    "a tick, with nine parts restless",
+    restless,
+    many / 1000,
+    (edit it, _) => advance(restless, edit it, 1),
   )
   time("compiling the chart", chart, 1000, (edit _, _) => checksum(compile().start().1))
 }
