@@ -249,17 +249,29 @@ pub fn Chart.advance(
     @has_needed_timers(controller)
   }
 
-  // It leaves no timeout waiting. If there's none to deliver, all the ticks come off every timer.
+  // It leaves no timeout waiting, and the controller at rest or restless.
   claim if @is_valid(old controller) { @machine.outlasts(controller.state, 0) }
-  claim if @is_valid(old controller) and @machine.outlasts(old controller.state, ticks) {
+  claim if @is_valid(old controller) {
+    @machine.is_at_rest(controller.state, conditions.word)
+      or @machine.is_restless(controller.state, conditions.word)
+  }
+
+  // If there's no step to take, all the ticks come off every timer.
+  spec is_quiet = @machine.outlasts(old controller.state, ticks)
+    and not @machine.has_waiting_step(old controller.state, conditions.word)
+  claim if @is_valid(old controller) and is_quiet {
     @machine.is_wait(old controller.state, ticks, controller.state)
   }
 
   var left: Ticks = ticks
   while @next_timeout(edit controller, edit left, conditions) is some(next) {
-    decreases (left, @machine.due(controller.state))
+    decreases (
+      left,
+      @machine.due(controller.state),
+      @machine.steps_to_rest(64, controller.state, conditions.word),
+    )
     invariant if @is_valid(old controller) { @is_valid(controller) }
-    invariant if @is_valid(old controller) and @machine.outlasts(old controller.state, ticks) {
+    invariant if @is_valid(old controller) and is_quiet {
       left == ticks and controller.state == old controller.state
     }
 
@@ -285,15 +297,30 @@ pub fn Chart.next_timeout(
     @has_needed_timers(controller)
   }
 
-  // Either all the ticks come off every running timer, and none runs out.
+  // Unless the controller is at rest or restless, it takes an automatic step, and no time passes.
+  spec was_waiting = @machine.has_waiting_step(old controller.state, conditions.word)
+  claim if @is_valid(old controller) and was_waiting {
+    result is some(next)
+      and ticks == old ticks
+      and step.names(next, @numbering.modes)
+      and @machine.is_automatic_step(
+        old controller.state,
+        conditions.word,
+        step.change_of(next),
+        controller.state,
+      )
+  }
+
+  // Otherwise, either all the ticks come off every running timer, and none runs out.
   claim if @is_valid(old controller) and result is none {
     ticks == 0
+      and not @machine.has_waiting_step(controller.state, conditions.word)
       and @machine.is_wait(old controller.state, old ticks, controller.state)
       and every at in 0..64 { @machine.timer(controller.state, at) != 0 }
   }
 
   // Or just enough come off for one to run out, and the step is its timeout.
-  claim if @is_valid(old controller) and result is some(next) {
+  claim if @is_valid(old controller) and not was_waiting and result is some(next) {
     ticks <= old ticks and step.names(next, @numbering.modes) and any due: State {
       @machine.is_wait(old controller.state, old ticks - ticks, due)
         and @machine.is_timeout(due, conditions.word, step.change_of(next), controller.state)
@@ -313,6 +340,13 @@ pub fn Chart.restless_mode(
   conditions: Conditions<Condition>,
 ) -> Mode? {
   require @can_run(controller)
+  claim never allocates
+  claim (result is not none) == @machine.is_restless(controller.state, conditions.word)
+  claim if result is some(mode) {
+    @machine.step_after(64, controller.state, conditions.word) is some(change)
+      and change.exits != 0
+      and identical(@numbering.modes.get(bits.highest(change.exits)), some(mode))
+  }
 
   @numbering.modes[try @machine.restless_mode(controller.state, conditions.word)]
 }

@@ -141,6 +141,7 @@ fn run<M: Enum, E: Enum, C: Enum>(
       :read(mode) => {
         _ = (chart.is_active(controller, mode), chart.ticks_left(controller, mode))
         _ = (chart.ticks_until_timeout(controller), controller.save())
+        _ = chart.restless_mode(controller, conditions)
       }
       :restore(active, timers) => controller = chart.restore((active, timers)) catch _ { continue }
     }

@@ -168,3 +168,45 @@ pub spec fn Machine.is_soonest(self, state: State, ticks: Int?) -> Bool {
       any mode in 0..64 { @timer(state, mode) is some(left) and left == least }
     }
 }
+
+spec fn Machine.automatic_offer(self, state: State, conditions: u64) -> Offer {
+  Offer { tree: @hierarchy, handlers: @automatic, offered: state.active, state, conditions }
+}
+
+// Whether `change` takes the enabled automatic transitions as it would an event's, and is all that
+// happened.
+pub spec fn Machine.is_automatic_step(
+  self,
+  before: State,
+  conditions: u64,
+  change: Change,
+  after: State,
+) -> Bool {
+  @automatic_offer(before, conditions).is_answered_by(change) and @is_change(before, change, after)
+}
+
+// Whether no automatic transition is enabled.
+pub spec fn Machine.is_at_rest(self, state: State, conditions: u64) -> Bool {
+  opaque
+
+  every source in 0..64 { @automatic_offer(state, conditions).choice(source) is none }
+}
+
+// The automatic step that would come after `earlier` others in a row, or none if it's at rest by
+// then.
+pub spec fn Machine.step_after(self, earlier: Int, state: State, conditions: u64) -> Change? {
+  decreases earlier
+
+  move = try @automatic_step(state, conditions)
+  if earlier <= 0 { move.change } else { @step_after(earlier - 1, move.state, conditions) }
+}
+
+pub spec fn Machine.is_restless(self, state: State, conditions: u64) -> Bool {
+  opaque
+
+  @step_after(64, state, conditions) is not none
+}
+
+pub spec fn Machine.has_waiting_step(self, state: State, conditions: u64) -> Bool {
+  not @is_at_rest(state, conditions) and not @is_restless(state, conditions)
+}

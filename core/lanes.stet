@@ -46,7 +46,7 @@ pub fn Lane.is_running(self, word: u64) -> Bool { (word & bit(@bottom)) != 0 }
 pub fn Lane.count(self, word: u64) -> u64 { (word & @mask()) >> (@bottom + 1) }
 
 // How a word is divided. Each mask has that part of every lane, and lanes are packed from bit 0.
-pub type Lanes { flags: u64, tops: u64, below_tops: u64 }
+pub type Lanes { pub readonly flags: u64, tops: u64, below_tops: u64 }
   claim are_packed(@flags, @tops, @below_tops)
 
 spec fn are_packed(flags: u64, tops: u64, below_tops: u64) -> Bool {
@@ -127,6 +127,7 @@ pub fn Lanes.add(edit self, width: Int) -> Lane {
 // Takes `ticks` off every running lane. None may have fewer left, or it would borrow from the next.
 pub inline fn Lanes.count_down(self, word: u64, ticks: u64) -> u64 {
   claim if @all_last(word, ticks) { @have_counted(word, result, ticks) }
+  claim if @all_last(word, ticks) { result & @flags == word & @flags }
 
   proof if @all_last(word, ticks) { many_ticks(self, word, ticks) }
   word - ((word & @flags) << 1) * ticks

@@ -1,10 +1,10 @@
 // Runs a chart. Modes are bits here, events are numbers and transitions are masks.
-part behavior, proofs/machine
+part behavior, proofs/automatic, proofs/machine
 
 import hint
 import ./bits { Bit, bit, has, highest, overlap }
 import ./hierarchy { Hierarchy, Ticks, replacing_obeys, root }
-import ./lanes as lane_word { has_counted }
+import ./lanes as lane_word { has_counted, no_more_are_due }
 import ./timers {
   Timers, TooWide, active_modes_are_apart, counting_down, due_lane_has_a_mode, fewer_are_due,
   nothing_starts_due, region_is_isolated, replacing_timers, running_lanes_are_owned, stopping,
@@ -71,6 +71,7 @@ data Rule { guards: Guards, modes: Update, timers: Update }
 
 // What `Machine.add` makes sure of. The rule clears a region that's active whenever its source is,
 // and fills it from some configuration. It clears that region's lanes, and starts what it enters.
+// Its guards read no more of a timer than its flag.
 spec fn Rule.is_sound(self, source: Int, tree: Hierarchy, timers: Timers) -> Bool {
   opaque
 
@@ -84,6 +85,7 @@ spec fn Rule.is_sound(self, source: Int, tree: Hierarchy, timers: Timers) -> Boo
     })
     and timers.is_mask(@timers.clear, region)
     and timers.have_started(@timers.set, @modes.set)
+    and @guards.stopped & ~timers.lanes.flags == 0
 }
 
 pub type Trigger = event(Size) | timeout | automatic
@@ -179,6 +181,7 @@ pub spec fn Machine.has_added(self, earlier: Machine, trigger: Trigger, source: 
 // Compiles a transition. It ranks below those that its source already has.
 pub fn Machine.add(edit self, trigger: Trigger, source: Bit, target: Bit, guards: Guards)
     fails Refusal {
+  require (guards.stopped & ~@timers.lanes.flags) == 0
   claim identical(@hierarchy, old @hierarchy)
     and identical(@timers, old @timers)
     and @event_count() == (old self).event_count()
@@ -283,7 +286,11 @@ pub inline fn Machine.next_timeout(
   conditions: u64,
 ) -> Change? {
   claim ticks <= old ticks
-  claim result is none or ticks < old ticks or @due(state) < @due(old state)
+  claim result is none
+    or ticks < old ticks
+    or @due(state) < @due(old state)
+    or (@due(state) == @due(old state)
+      and @steps_to_rest(64, state, conditions) < @steps_to_rest(64, old state, conditions))
   claim if result is some(change) { change.is_below(@hierarchy.nodes.size) }
   claim if @is_valid(old state) { @is_valid(state) }
   claim if @is_valid(old state) and @has_needed_timers(old state) { @has_needed_timers(state) }
@@ -293,7 +300,16 @@ pub inline fn Machine.next_timeout(
       and every mode in 0..64 { @timer(state, mode) != 0 }
   }
 
-  claim if @is_valid(old state) and result is some(change) {
+  spec was_waiting = @has_waiting_step(old state, conditions)
+  claim if @is_valid(old state) and result is none { not @has_waiting_step(state, conditions) }
+  claim if @is_valid(old state) and was_waiting {
+    result is some(change)
+      and ticks == old ticks
+      and @is_automatic_step(old state, conditions, change, state)
+      and @steps_to_rest(64, state, conditions) < @steps_to_rest(64, old state, conditions)
+  }
+
+  claim if @is_valid(old state) and not was_waiting and result is some(change) {
     any due: State {
       @is_wait(old state, old ticks - ticks, due) and @is_timeout(due, conditions, change, state)
     }
@@ -305,12 +321,14 @@ pub inline fn Machine.next_timeout(
     return move.change
   }
 
+  proof no_sources_rest(self, state, conditions)
   lanes = @timers.lanes
   if lanes.due(state.timers) == 0 {
     // Every running lane has at least a tick left, so a single tick needs no search.
     spent = if ticks <= 1 { u64(ticks) } else { lanes.ticks_until_due(state.timers, u64(ticks)) }
     state.timers = lanes.count_down(state.timers, spent)
     proof counting_down(@timers, old state.timers, state.active, state.timers, spent)
+    proof counts_are_unseen(self, old state, state, conditions)
     ticks -= Int(spent)
     if lanes.due(state.timers) == 0 { return none }
   }
@@ -327,23 +345,67 @@ data Move { change: Change, state: State }
 
 // Nothing remembers how many steps have been taken in a row, so each one looks ahead for itself.
 fn Machine.waiting_step(self, state: State, conditions: u64) -> Move? {
+  claim if @is_valid(state) { (result is not none) == @has_waiting_step(state, conditions) }
+  claim if result is some(move) {
+    @automatic_step(state, conditions) == move
+      and @steps_to_rest(64, move.state, conditions) < @steps_to_rest(64, state, conditions)
+  }
+
   hint.no_inline()  // Inlined, it slows down the ticks of charts that have no automatic steps.
 
   move = try @automatic_step(state, conditions)
+  proof nearer_to_rest(self, state, conditions)
   if @restless_mode(state, conditions) is none { move } else { none }
 }
 
 // The first mode that the step past the limit would leave, or none if the machine rests before it.
 pub fn Machine.restless_mode(self, state: State, conditions: u64) -> Bit? {
+  claim (result is not none) == @is_restless(state, conditions)
+  claim if result is some(mode) {
+    @step_after(64, state, conditions) is some(change)
+      and change.exits != 0
+      and mode == highest(change.exits)
+  }
+
+  claim if result is some(mode) { mode < @hierarchy.nodes.size }
+
   var ahead = state
-  for _ in 0..max_automatic_steps { ahead = (try @automatic_step(ahead, conditions)).state }
+  for taken in 0..max_automatic_steps {
+    invariant @step_after(64 - taken, ahead, conditions) == @step_after(64, state, conditions)
+
+    ahead = (try @automatic_step(ahead, conditions)).state
+  }
+
   highest((try @automatic_step(ahead, conditions)).change.exits)
 }
 
 // Returns none at rest. Every transition leaves some mode, so that's when a step would leave none.
 fn Machine.automatic_step(self, state: State, conditions: u64) -> Move? {
+  claim never panics
+  claim terminates
+  claim if @is_valid(state) { (result is none) == @is_at_rest(state, conditions) }
+
+  spec outcome = @automatic_offer(state, conditions).outcome()
+  claim result == if outcome.change.exits == 0 { none } else { some(outcome) }
+  claim if result is some(move) {
+    move.change.exits != 0
+      and move.change.is_below(@hierarchy.nodes.size)
+      and @due(move.state) <= @due(state)
+  }
+
+  claim if @is_valid(state) and result is some(move) {
+    @is_valid(move.state) and @is_automatic_step(state, conditions, move.change, move.state)
+  }
+
+  claim if @is_valid(state) and @has_needed_timers(state) and result is some(move) {
+    @has_needed_timers(move.state)
+  }
+
   var next = state
   change = @step(edit next, @automatic, state.active, conditions)
+  proof no_more_are_due(@timers.lanes, state.timers, next.timers)
+  proof if @is_valid(state) { rest_leaves_nothing(self, state, conditions, change) }
+  proof change_keeps_timers(self, state, change, next)
   if change.exits == 0 { none } else { Move { change, state: next } }
 }
 
@@ -388,6 +450,7 @@ inline fn Machine.step(
   claim if @is_valid(old state) { @is_valid(state) and @is_change(old state, result, state) }
   claim @timers.lanes.none_fell_due(old state.timers, state.timers)
   claim offer.is_answered_by(result) and result.is_below(@hierarchy.nodes.size)
+  claim offer.outcome() == Move { change: result, state }
 
   var waiting = offered & handlers.sources, replaced: u64 = 0
   if waiting == 0 { return Change { exits: 0, entries: 0 } }
@@ -407,6 +470,7 @@ inline fn Machine.step(
     invariant @is_partway(old state, replaced, state)
     invariant offer.is_settled_except(waiting, replaced)
     invariant offer.explains_all(replaced, state.active)
+    invariant offer.outcome_from(waiting, replaced, state) == offer.outcome()
 
     source = @hierarchy.first_innermost(waiting)
     proof taking_a_turn(offer, source, waiting, replaced)
@@ -414,6 +478,7 @@ inline fn Machine.step(
     // The loop ends.
     proof bits.clearing_shrinks(waiting, source, @hierarchy.nodes[source].ancestors)
     proof unfold offer.choice(source)
+    proof unfold offer.outcome_from(waiting, replaced, state)
     waiting &= ~bit(source)
     rules = handlers.by_source[source]
     rule = rules.first_where(each => each.guards.pass(before, conditions)) else continue

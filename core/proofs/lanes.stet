@@ -156,7 +156,7 @@ proof fn one_tick(lanes: Lanes, word: u64) {
 
   spec after = word -% ones(lanes, word)
   claim ones(lanes, word) <= word and ones(lanes, after) == ones(lanes, word)
-  claim lanes.have_counted(word, after, 1)
+  claim lanes.have_counted(word, after, 1) and after & lanes.flags == word & lanes.flags
 
   if due_mask(lanes, word) != 0 {
     top_ends_a_lane(lanes, lowest(due_mask(lanes, word)))
@@ -210,6 +210,7 @@ proof fn many_ticks(lanes: Lanes, word: u64, ticks: u64) {
   claim ones(lanes, word) == (word & lanes.flags) << 1
   claim ones(lanes, word) * ticks <= word
     and lanes.have_counted(word, u64(word - ones(lanes, word) * ticks), ticks)
+  claim u64(word - ones(lanes, word) * ticks) & lanes.flags == word & lanes.flags
 
   if ticks > 0 {
     one_tick(lanes, word)
@@ -217,4 +218,15 @@ proof fn many_ticks(lanes: Lanes, word: u64, ticks: u64) {
     many_ticks(lanes, next, ticks - 1)
     prove next - ones(lanes, next) * (ticks - 1) == word - ones(lanes, word) * ticks
   }
+}
+
+pub proof fn no_more_are_due(lanes: Lanes, before: u64, after: u64) {
+  require lanes.none_fell_due(before, after)
+
+  spec were_due = lanes.due(before)
+  spec are_due = lanes.due(after)
+  claim are_due <= were_due
+
+  bits.same_bits(are_due & were_due, are_due)
+  prove are_due & were_due == are_due
 }

@@ -193,6 +193,17 @@ proof fn rule_makes_none_due(machine: Machine, rule: Rule, source: Bit, start: u
   )
 }
 
+// A mode that always times out has a timer, which starts whenever the mode is entered.
+proof fn change_keeps_timers(machine: Machine, before: State, change: Change, after: State) {
+  claim if machine.has_needed_timers(before) and machine.is_change(before, change, after) {
+    machine.has_needed_timers(after)
+  }
+
+  prove every mode: Bit {
+    if machine.always_times_out(mode) { machine.timers.length(mode) is not none }
+  }
+}
+
 // A timeout stops one timer. If its mode always times out, that same step leaves the mode.
 proof fn timeout_keeps_timers(
   machine: Machine,
