@@ -82,6 +82,19 @@ pub spec fn Chart.has_needed_timers(self, controller: Controller<Mode>) -> Bool 
   @machine.has_needed_timers(controller.state)
 }
 
+pub spec fn Chart.has_no_timeout_due(self, controller: Controller<Mode>) -> Bool {
+  @machine.outlasts(controller.state, 0)
+}
+
+// How many automatic steps would follow in a row, counting no further than 64.
+pub spec fn Chart.steps_to_rest(
+  self,
+  controller: Controller<Mode>,
+  conditions: Conditions<Condition>,
+) -> Int {
+  @machine.steps_to_rest(64, controller.state, conditions.word)
+}
+
 // The tree that was compiled, and then each of the trees inside it.
 pub spec fn Chart.subtrees(self) -> [Tree<Mode>] { @numbering.subtrees }
 
@@ -265,11 +278,7 @@ pub fn Chart.advance(
 
   var left: Ticks = ticks
   while @next_timeout(edit controller, edit left, conditions) is some(next) {
-    decreases (
-      left,
-      @machine.due(controller.state),
-      @machine.steps_to_rest(64, controller.state, conditions.word),
-    )
+    decreases (left, @machine.due(controller.state), @steps_to_rest(controller, conditions))
     invariant if @is_valid(old controller) { @is_valid(controller) }
     invariant if @is_valid(old controller) and is_quiet {
       left == ticks and controller.state == old controller.state
@@ -309,6 +318,7 @@ pub fn Chart.next_timeout(
         step.change_of(next),
         controller.state,
       )
+      and @steps_to_rest(controller, conditions) < @steps_to_rest(old controller, conditions)
   }
 
   // Otherwise, either all the ticks come off every running timer, and none runs out.

@@ -110,6 +110,52 @@ pub fn no_event_shortens_a_wait(
   _ = chart.send(edit controller, event, conditions)
 }
 
+// Nor does any step that takes no time, automatic or not, cut short a wait that has time left.
+pub fn only_ticks_shorten_a_wait(
+  chart: LargeChart,
+  edit controller: Controller<Name>,
+  conditions: Conditions<Numbered<64>>,
+) {
+  proved require chart.is_valid(controller)
+  claim every mode: Name {
+    if chart.ticks_left(old controller, mode) is some(had)
+        and had > 0
+        and chart.is_active(controller, mode) {
+      chart.ticks_left(controller, mode) is some(left) and left >= had
+    }
+  }
+
+  var ticks: Ticks = 0
+  _ = chart.next_timeout(edit controller, edit ticks, conditions)
+}
+
+// The harm to rule out is that a mistake in a chart makes a relay chatter. If no timeout is due and
+// no time passes, a controller goes quiet within 64 steps. A restless one doesn't move at all.
+pub fn count_steps_in_no_time(
+  chart: LargeChart,
+  edit controller: Controller<Name>,
+  conditions: Conditions<Numbered<64>>,
+) -> Int {
+  proved require chart.is_valid(controller), chart.has_no_timeout_due(controller)
+  claim terminates
+  claim result <= 64
+  claim if chart.restless_mode(old controller, conditions) is not none { result == 0 }
+
+  var steps = 0, ticks: Ticks = 0
+  while chart.next_timeout(edit controller, edit ticks, conditions) is not none {
+    decreases chart.steps_to_rest(controller, conditions)
+    invariant ticks == 0 and chart.is_valid(controller) and chart.has_no_timeout_due(controller)
+    invariant steps + chart.steps_to_rest(controller, conditions) <= 64
+    invariant if chart.restless_mode(old controller, conditions) is not none {
+      steps == 0 and identical(controller, old controller)
+    }
+
+    steps += 1
+  }
+
+  steps
+}
+
 pub type Call<M: Enum, E: Enum> =
   | send(E)
   | advance(Ticks)
