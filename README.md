@@ -21,8 +21,15 @@ const tree: Tree<Mode> = all_of(:pump, [
 const chart = Chart<Mode, Event, Condition>.compile(tree, [
   Row { from: :clear, on: :event(:frost), to: :defrosting, when: [:holds(:cold)] },
   Row { from: :defrosting, on: :timeout, to: :clear },
-  Row { from: :delayed, on: :timeout, to: :running, when: [:unless(:high_pressure)] },
-  Row { from: :delayed, on: :timeout, to: :delayed },  // Otherwise, wait again.
+  Row { from: :defrosting, on: :automatic, to: :clear, when: [:inactive(:running)] },
+
+  // Wait out the delay, and then for as long as the pressure is high.
+  Row {
+    from: :delayed,
+    on: :automatic,
+    to: :running,
+    when: [:spent(:delayed), :unless(:high_pressure)],
+  },
   Row { from: :running, on: :event(:satisfied), to: :delayed },
 ])
 
@@ -42,12 +49,23 @@ fn main() {
   var (pump, first_step) = chart.start()
   perform(first_step)
 
-  sensors = Conditions<Condition>.of([:cold])
+  // Let 0 ticks pass after starting, restoring, each event and each change in the conditions.
+  var sensors = Conditions<Condition>.of([:cold, :high_pressure])
+  chart.advance(edit pump, 0, sensors, perform)
+  chart.advance(edit pump, 200, sensors, perform)  // The delay ends, but nothing starts.
+
+  Console.print("pressure falls")
+  sensors.set(:high_pressure, false)
+  chart.advance(edit pump, 0, sensors, perform)  // compressor on
+
   perform(chart.send(edit pump, :frost, sensors))  // valve reversed
-  chart.advance(edit pump, 180, sensors, perform)  // compressor on
+  chart.advance(edit pump, 0, sensors, perform)
 
   pump = chart.restore(pump.save())
-  chart.advance(edit pump, 420, sensors, perform)  // valve back
+  chart.advance(edit pump, 0, sensors, perform)
+
+  perform(chart.send(edit pump, :satisfied, sensors))  // compressor off
+  chart.advance(edit pump, 0, sensors, perform)  // valve back
 }
 ```
 demo/main.stet is a fuller heat pump: `stet build demo/main.stet -o tmp/demo && tmp/demo`.
@@ -59,13 +77,15 @@ demo/main.stet is a fuller heat pump: `stet build demo/main.stet -o tmp/demo && 
 | `chart.start()` | Returns a controller, and the step that enters its first modes. |
 | `chart.can_run(controller)` | Says whether the controller came from a chart with this tree and these timer lengths. The calls below panic on one that didn't. |
 | `chart.send(…)` | Delivers an event, and returns its step. |
-| `chart.advance(…)` | Lets ticks pass, and hands you each timeout's step. You choose how long a tick is. |
-| `chart.next_timeout(…)` | The same, a timeout at a time, for actions that may fail or send events. |
-| `chart.is_active`, `ticks_left`, `ticks_until_timeout` | Read a controller. The last says how long you may sleep. |
+| `chart.advance(…)` | Lets ticks pass, and hands you each automatic step and each timeout's step. You choose how long a tick is. |
+| `chart.next_timeout(…)` | The same, a step at a time, for actions that may fail or send events. |
+| `chart.restless_mode(…)` | Returns a mode if the controller is restless under these conditions, so that you can raise an alarm. It changes nothing. |
+| `chart.is_active`, `ticks_left`, `ticks_until_timeout` | Read a controller. The last says how long you may sleep, and only counts timers. |
 | `controller.save()`, `chart.restore(saved)` | Turn a controller into two u64s and back. Words that break the tree's rules, or have lost a timer, are refused. |
 
 ## What a step does
-- **Guards** are `:holds(condition)`, `:unless(condition)`, `:active(mode)` and `:inactive(mode)`. All of a transition's have to pass. They see the modes as they were before the step.
+- **Guards** are `:holds(condition)`, `:unless(condition)`, `:active(mode)`, `:inactive(mode)` and `:spent(mode)`. All of a transition's have to pass. They see the modes and timers as they were before the step.
+- **`:spent(mode)` passes if the mode is active and its timer has stopped.** A timer with 0 ticks left isn't spent yet. It's spent from its timeout's step on, so that timeout's own guards see it as spent. `compile` refuses this guard on a mode that has no timer or isn't in the tree.
 - **A mode takes the first of its transitions that's enabled,** unless a mode inside it has one too.
 - **Parallel parts move in the same step.** If two transitions would leave the same mode, the one in the earlier part wins, however deep the other is.
 - **So a trip can be lost** when an earlier part or an inner mode answers the same event. Give a trip an event of its own.
@@ -73,14 +93,27 @@ demo/main.stet is a fuller heat pump: `stet build demo/main.stet -o tmp/demo && 
 - **A transition to its own mode, or to a group around it, restarts the target** and its timer. One from a part to a parallel part is refused.
 - **A transition from a group to a mode inside it doesn't leave the group.** A parallel group's other parts are left alone. A group of alternatives leaves its active one and all that's inside it, even if the target is in there.
 - **Each timeout is a step of its own.** In a tie, inner modes go before their groups, and earlier parts before later ones. The later timeout still follows unless its mode was left, so a mode can be entered and left on one tick.
-- **A timeout whose guards all fail is spent.** To try again, add a last timeout with no guards, from the mode to itself.
+- **A timeout whose guards all fail is spent.** To wait for them to pass, use an automatic transition with a `:spent` guard, as above. To run the timer again, add a last timeout with no guards, from the mode to itself.
+
+## Automatic transitions
+A transition that's `on: :automatic` is enabled whenever its mode is active and its guards pass. An *automatic step* treats the enabled ones as an event's are treated, and another follows if any are enabled afterwards. When none is, the controller is *at rest*.
+
+- **They're taken when you let ticks pass, even 0,** by `advance` or `next_timeout`. `start`, `restore` and `send` take none, so let 0 ticks pass after each, before you sleep.
+- **Each is a step of its own, and takes no time.** A waiting one comes before the next timeout, even on the same tick, and before any more time passes.
+- **If more than 64 would follow in a row, the controller is *restless*,** and takes none of them, in any part. Events, timeouts and ticks go on, and automatic steps resume as soon as it's no longer restless. `restless_mode` names the first mode that the 65th step would leave.
+- **A transition that stays enabled is a loop.** So give one from a group to a mode inside it a guard such as `:inactive(target)`.
+
+Three warnings:
+- **Conditions apply from the start of the ticks that they're given with.** When a sensor changes, let the elapsed ticks pass with the old conditions, and then 0 with the new.
+- **Restlessness holds back automatic trips too.** A trip on an event of its own still works. An inner automatic step also goes before an outer trip, so guard a start against whatever would trip it.
+- **A torn save can end a wait early,** since a lost timer looks spent. Write both words in one operation.
 
 ## Saving and restoring
 `restore` fails with `:impossible_modes` if the modes break the tree's rules. Otherwise it fails with `:impossible_timers` if the timers don't fit those modes, or if an active mode that *always times out* has a stopped timer. You can then start afresh.
 
-- **A mode always times out** if it has a timeout transition with no guards, and that one and each of its timeouts written earlier leave the mode. That goes for groups too. A transition to the mode itself, or to a group around it, leaves it. One to a mode inside it doesn't.
+- **A mode always times out** if it has a timeout transition with no guards, and that one and each of its timeouts written earlier leave the mode. That goes for groups too. A transition to the mode itself, or to a group around it, leaves it. One to a mode inside it doesn't. Automatic transitions don't count.
 - **A timer with 0 ticks left is running,** and its timeout is still to come.
-- **Any other stopped timer is taken to be spent,** and its mode won't time out. Guards aren't reasoned about, so that includes a mode whose timeouts all have guards, even if they cover every case.
+- **Any other stopped timer is taken to be spent,** so its mode won't time out, and `:spent` passes. Guards aren't reasoned about, so that includes a mode whose timeouts all have guards, even if they cover every case.
 - **This is no checksum, so still write both words in one operation.** Words from two different saves can pass, and give a mode the wrong time left.
 - **Words are judged by the transitions of the chart that restores them.** If an update makes a mode always time out, an old save in which its timer was spent is refused. The new chart can still run such a controller if it's handed over live, but refuses its saves until that mode has been left.
 - **Keep a version beside the words.** They're for one tree and its timer lengths, and `restore` can't tell when another tree's words happen to fit.
@@ -98,18 +131,24 @@ bench/main.stet times a chart of 64 modes, with nine parallel parts and nine run
 | An event that moves one part | 6 ns |
 | An event that moves all nine | 35 ns |
 | A tick, with a timeout every sixth | 9 ns |
+| A tick, with an automatic transition in each part, at rest | 30 ns |
+| The same, restless in all nine | 2 µs |
 | Compiling the chart | 27 µs |
+
+Each automatic step first looks ahead to where the controller would rest, so a run of 64 costs about as much as 2,200 events.
 
 ## What's proved, and what's tested
 ### Proved
-These hold for every chart that compiles, with a controller that it started or restored. They're proved for the types in proved.stet, which allow any tree of up to 64 modes, 100 events and 64 conditions. core/behavior.stet and core/compiled.stet define the claims' terms.
+These hold for every chart that compiles, with a controller that it started or restored, and for automatic steps as for others. They're proved for the types in proved.stet, which allow any tree of up to 64 modes, 100 events and 64 conditions. core/behavior.stet and core/compiled.stet define the claims' terms.
 - **Each active group of alternatives has exactly one active mode.** An active parallel group has all of its parts, and nothing is active inside a mode that isn't. That's in terms of your own Tree and `is_active`.
 - **An inner transition takes precedence over an outer one.** Each exit and entry comes from the first enabled transition of a mode that has no enabled one inside it. Each such transition is taken, unless it clashes with one that is.
 - **Exits come before entries.** A mode is left before the group around it, and entered after it. No mode changes without an action.
 - **Leaving a mode cancels its timer, and no other.** Entering one starts its timer in full. A transition leaves every other timer as it was, even one with 0 ticks left.
-- **`next_timeout` delivers each timeout on time.** The ticks that it uses come off every running timer, and it stops at the first that runs out. That timer is then spent, and none inside its mode was waiting. `ticks_until_timeout` gives the least time that any has left.
-- **`advance` leaves no timeout waiting.** If no timer runs out, all of its ticks come off every one.
-- **A chart has the transitions that you wrote, and no others.** Each mode's are in your order, with your guards, on any of the 64 conditions. The modes that always time out are just those that your transitions make so, by the rule above.
+- **A waiting automatic step comes first, and takes no time.** `next_timeout` takes one just when the controller is neither at rest nor restless.
+- **Otherwise `next_timeout` delivers each timeout on time.** The ticks that it uses come off every running timer, and it stops at the first that runs out. That timer is then spent, and none inside its mode was waiting. `ticks_until_timeout` gives the least time that any has left.
+- **`advance` leaves no timeout waiting, and the controller at rest or restless.** So does `next_timeout`, when it returns none. If no automatic step is waiting and no timer runs out, all of the ticks come off every timer.
+- **No chart chatters.** With no timeout due, no time passing and the same conditions, a controller takes at most 64 steps, and a restless one takes none. `restless_mode` answers just when there would be a 65th, with the first mode that it would leave.
+- **A chart has the transitions that you wrote, and no others.** Each mode's are in your order, with your guards, on any of the 64 conditions and any mode's timer. The modes that always time out are just those that your transitions make so, by the rule above.
 - **A transition leaves only what it should.** That's its target and what's inside it, and what's inside each group of alternatives around the target, unless one of those alternatives holds both of its ends. It enters its target. Wherever that leaves a choice, and at the start, a group takes its first alternative.
 - **`restore` accepts exactly the words that obey the tree and have lost no timer:** the modes follow the first rule above, only active modes have timers, none with more than its length, and each active mode that always times out has its timer running. That includes words that the transitions could never lead to.
 - **A chart takes back every save of a controller that it alone has run,** even one made between two timeouts of a tick. The controller comes back as it was.
@@ -123,9 +162,9 @@ These hold for every chart that compiles, with a controller that it started or r
 An `Enum` that you write by hand has to give each value its own position, below its count. Two values with one position are taken for each other, and one that's out of range may panic.
 
 ### Only tested
-These are tested by examples, and by running random charts against a plain statechart (tests/plain.tests). Those have up to 64 modes, 64 conditions and timers of up to 63 bits, and get events between timeouts.
+These are tested by examples, and by running random charts against a plain statechart (tests/plain.tests). Those have up to 64 modes, 64 conditions and timers of up to 63 bits, and get events between timeouts and between automatic steps.
 - `leaf`, `one_of` and `all_of` build the right Tree. `compile` accepts the descriptions that it should, and gives the right error for the others.
 - The order among parallel parts: which wins a clash, whose actions come first, and whose timeout goes first in a tie.
-- `advance` hands over every timeout's step, with the same result however the ticks are batched.
+- `advance` hands over every automatic step and every timeout's step. Under the same conditions, they're the same however the ticks are batched.
 - A live controller can be handed to another chart with the same tree and timer lengths, which runs it by its own transitions.
 - The layout of the saved words, and that `can_run` tells different trees apart.

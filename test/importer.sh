@@ -11,7 +11,8 @@ cd "$folder/user"
 rm -f src/main.tests
 stet add "$package" acme/modes
 sed -n '/^```stet$/,/^```$/p' "$package/README.md" | grep -v '^```' > src/main.stet
-test "$(stet run src/main.stet)" = "$(printf 'valve reversed\ncompressor on\nvalve back')"
+expected=$(printf 'pressure falls\ncompressor on\nvalve reversed\ncompressor off\nvalve back')
+test "$(stet run src/main.stet)" = "$expected"
 
 # A `proved require` on any `pub fn` here, even in core/, makes every user redo our proofs.
 stet prove > proved.txt 2>&1

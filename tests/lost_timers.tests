@@ -8,7 +8,6 @@ type Condition = cold | high_pressure
 type Row = Transition<Mode, Event, Condition>
 type PumpChart = Chart<Mode, Event, Condition>
 
-// This is the chart in README.md.
 const tree: Tree<Mode> = all_of(:pump, [
   one_of(:coil, [leaf(:clear), leaf(:defrosting, timer: 600)]),
   one_of(:compressor, [leaf(:delayed, timer: 180), leaf(:running)]),
