@@ -158,11 +158,7 @@ fn Chart.compile_guards(self, when: [Guard<Mode, Condition>]) -> Guards fails Ch
   claim if succeeds { (result == Guards {}) == when.is_empty() }
 
   var guards = Guards {}
-  for done, guard in when {
-    invariant mean_the_same(@numbering, @machine.timers, guards, when[..done])
-
-    @add_guard(edit guards, guard)
-  }
+  for guard in when { @add_guard(edit guards, guard) }
 
   guards
 }

@@ -80,7 +80,6 @@ proof fn enabled_leaves_something(
       change.exits != 0
     }
   } by {
-    unfold offer.choice(winner)
     if offer.choice(winner) is some(rule) {
       prove rule.is_sound(winner, machine.hierarchy, machine.timers)
       prove overlap(state.active, rule.modes.clear)
@@ -183,8 +182,6 @@ proof fn alike_outcomes(
   spec second = other.outcome_from(waiting, replaced, theirs)
   claim first.change == second.change and machine.are_alike(first.state, second.state)
 
-  unfold one.outcome_from(waiting, replaced, ours)
-  unfold other.outcome_from(waiting, replaced, theirs)
   if waiting != 0
       and one.tree.first_innermost(waiting) returns source
       and source < one.tree.nodes.size {

@@ -227,6 +227,5 @@ pub proof fn no_more_are_due(lanes: Lanes, before: u64, after: u64) {
   spec are_due = lanes.due(after)
   claim are_due <= were_due
 
-  bits.same_bits(are_due & were_due, are_due)
   prove are_due & were_due == are_due
 }

@@ -198,10 +198,6 @@ proof fn change_keeps_timers(machine: Machine, before: State, change: Change, af
   claim if machine.has_needed_timers(before) and machine.is_change(before, change, after) {
     machine.has_needed_timers(after)
   }
-
-  prove every mode: Bit {
-    if machine.always_times_out(mode) { machine.timers.length(mode) is not none }
-  }
 }
 
 // A timeout stops one timer. If its mode always times out, that same step leaves the mode.
