@@ -129,11 +129,11 @@ bench/main.stet times a chart of 64 modes, with nine parallel parts and nine run
 |-|-:|
 | An event that's ignored | 1 ns |
 | An event that moves one part | 6 ns |
-| An event that moves all nine | 35 ns |
-| A tick, with a timeout every sixth | 9 ns |
-| A tick, with an automatic transition in each part, at rest | 30 ns |
+| An event that moves all nine | 36 ns |
+| A tick, with a timeout every sixth | 8 ns |
+| A tick, with an automatic transition in each part, at rest | 25 ns |
 | The same, restless in all nine | 2 µs |
-| Compiling the chart | 27 µs |
+| Compiling the chart | 26 µs |
 
 Each automatic step first looks ahead to where the controller would rest, so a run of 64 costs about as much as 2,200 events.
 

@@ -272,7 +272,10 @@ pub fn Chart.advance(
     @machine.is_wait(old controller.state, ticks, controller.state)
   }
 
+  // Most calls have no step. Asking before the loop spares them the cost of setting it up.
   var left: Ticks = ticks
+  first = @next_timeout(edit controller, edit left, conditions) else return
+  perform(first)
   while @next_timeout(edit controller, edit left, conditions) is some(next) {
     decreases (left, @machine.due(controller.state), @steps_to_rest(controller, conditions))
     invariant if @is_valid(old controller) { @is_valid(controller) }

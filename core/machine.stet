@@ -1,7 +1,6 @@
 // Runs a chart. Modes are bits here, events are numbers and transitions are masks.
 part behavior, proofs/automatic, proofs/machine
 
-import hint
 import ./bits { Bit, bit, has, highest, overlap }
 import ./hierarchy { Hierarchy, Ticks, replacing_obeys, root }
 import ./lanes as lane_word { has_counted, no_more_are_due }
@@ -57,8 +56,8 @@ pub fn Guards.pass(self, state: State, conditions: u64) -> Bool {
       and @conditions.is_met(conditions)
       and not overlap(state.timers, @stopped))
 
-  still_running = state.timers & @stopped
-  (@modes.wrong_bits(state.active) | @conditions.wrong_bits(conditions) | still_running) == 0
+  (@modes.wrong_bits(state.active) | @conditions.wrong_bits(conditions)) == 0
+    and (state.timers & @stopped) == 0
 }
 
 // What a transition does to a word.
@@ -350,8 +349,6 @@ fn Machine.waiting_step(self, state: State, conditions: u64) -> Move? {
     @automatic_step(state, conditions) == move
       and @steps_to_rest(64, move.state, conditions) < @steps_to_rest(64, state, conditions)
   }
-
-  hint.no_inline()  // Inlined, it slows down the ticks of charts that have no automatic steps.
 
   move = try @automatic_step(state, conditions)
   proof nearer_to_rest(self, state, conditions)
