@@ -1,5 +1,8 @@
 # Notes
 
+## Open question
+**Should a shift be able to leave a timer with more than its length?** The ticket on shifts gives no upper limit, and none of its cases goes past the length. For now such a shift is refused. `restore` refuses a timer with more than its length, which catches some torn saves, so allowing the shift would break rule 6. `restore` could be loosened instead, but for every program, and only as far as the timer's lane reaches: 255 ticks for a lone timer of 180, and no further at all for one of 255. More than that needs wider lanes, which changes the saved words.
+
 ## Rules that always hold
 1. Each active group of alternatives has exactly one active mode. Each part of an active parallel group is active, and nothing is active inside a mode that isn't.
 2. An inner transition takes precedence over an outer one.
@@ -12,6 +15,9 @@
 9. `restore` never allocates or panics, and refuses no words but those that its rules name.
 10. Once ticks have passed, even 0, the controller is at rest or restless. A restless one takes no automatic step, in any part.
 11. Rules 1 to 6 hold for automatic steps too. A waiting one comes before the next timeout, and before any more time passes.
+12. A shifted timer runs out just when the shift's answer said, once, however the ticks are batched, unless it's shifted again or its mode is left.
+13. A shift never changes which modes are active or any other timer, and never allocates. One that's refused changes nothing.
+14. No timer ever has more left than its length. A shift that asks for that is refused, and isn't cut down to fit.
 
 ## Other rules
 - An inner transition that's enabled holds back the outer ones, even if it then loses to a transition in an earlier parallel part.
@@ -19,6 +25,7 @@
 - A controller that's handed to a chart with another tree, or other timer lengths, panics at once and is left unchanged. For that it holds a 64-bit hash of its tree in memory, beside its two words. The hash isn't saved.
 - The layout of the saved words doesn't change between versions of this package, since callers have stored them.
 - A timeout that takes no transition still gives a step, which is empty.
-- Between calls of `next_timeout`, a timer may have 0 ticks left. It's delivered before more time passes, unless its mode is left first.
+- After a shift, or between calls of `next_timeout`, a timer may have 0 ticks left. It's delivered before more time passes, unless its mode is left or it's given time first.
+- A shift that takes off more than is left keeps no debt. Time that's given afterwards counts from 0.
 - A `:spent` guard on a mode with no timer is refused with `:no_timer`, as a timeout on it is. `ChartError` has no case of its own for that, since callers may match on all of its cases.
 - The first mode that a restless controller's 65th step would leave is the one in that step's first action: the innermost, in the last part that moves.
