@@ -29,6 +29,7 @@ pub type Trigger<Event: Enum> = description.Trigger<Event>
 pub type Guard<Mode: Enum, Condition: Enum = Nothing> = description.Guard<Mode, Condition>
 pub type Conditions<Condition: Enum> = condition_set.Conditions<Condition>
 pub type ChartError<Mode: Enum> = description.ChartError<Mode>
+pub type ShiftError = machine.ShiftError
 pub type Step<Mode: Enum> = step.Step<Mode>
 pub type Action<Mode: Enum> = step.Action<Mode>
 
@@ -387,6 +388,17 @@ pub fn Chart.ticks_left(self, controller: Controller<Mode>, mode: Mode) -> Ticks
   }
 
   @machine.ticks_left(controller.state, try @numbering.find(mode))
+}
+
+// Gives a running timer `ticks` more, or fewer if that's negative, and returns what it then has
+// left. It isn't a step, so a timer that's left with 0 runs out when ticks next pass. A shift that
+// would leave the timer with more than its length is refused.
+pub fn Chart.shift_timer(self, edit controller: Controller<Mode>, mode: Mode, ticks: Int) -> Ticks
+    fails ShiftError {
+  require @can_run(controller)
+
+  at = @numbering.find(mode) else fail :not_running
+  @machine.shift_timer(edit controller.state, at, ticks)
 }
 
 // The whole controller: the word of its modes, and the word of its timers.

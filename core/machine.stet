@@ -233,6 +233,31 @@ pub fn Machine.ticks_left(self, state: State, mode: Bit) -> Ticks? {
   if has(state.active, mode) { @timers.ticks_left(state.timers, mode) } else { none }
 }
 
+pub type ShiftError = not_running | too_long
+
+ShiftError is Shown {
+  fn text(self) -> Text {
+    match self {
+      :not_running => "the mode has no running timer to shift"
+      :too_long => "the shift would leave the timer with more than its length"
+    }
+  }
+}
+
+// Adds `ticks` to a running timer, and returns what it then has left.
+pub fn Machine.shift_timer(self, edit state: State, mode: Bit, ticks: Int) -> Ticks
+    fails ShiftError {
+  had = @ticks_left(state, mode) else fail :not_running
+  length = @hierarchy.nodes[mode].timer else panic("a running timer has a length")
+
+  // A timer with more than its length may not fit its lane, and its save couldn't be restored.
+  if ticks > length - had { fail :too_long }
+
+  left = max(had + ticks, 0)
+  state.timers = @timers.with_ticks(state.timers, mode, u64(left))
+  left
+}
+
 // Whether a state from outside has a stopped timer that these rules would never have left stopped.
 pub fn Machine.has_lost_timer(self, state: State) -> Bool {
   claim result == not @has_needed_timers(state)

@@ -252,6 +252,12 @@ pub fn Timers.stopped(self, word: u64, mode: Bit) -> u64 {
   word & ~timer.lane.mask()
 }
 
+// The word in which an active mode's timer has `ticks` left.
+pub fn Timers.with_ticks(self, word: u64, mode: Bit, ticks: u64) -> u64 {
+  timer = @by_mode[mode] else panic("only a mode with a timer can have ticks left")
+  @stopped(word, mode) | timer.lane.started(ticks)
+}
+
 // The bit that's set while an active mode's timer is running. Returns none if it has no timer.
 pub fn Timers.flag(self, mode: Bit) -> Bit? {
   claim (result is none) == (@length(mode) is none)

@@ -32,6 +32,7 @@ type Call =
   | is_active
   | ticks_left
   | ticks_until_timeout
+  | shift_timer
 
 fn make(call: Call, chart: Chart<Mode, Event>, take controller: Controller<Mode>) {
   var ticks: modes.Ticks = 180
@@ -43,6 +44,7 @@ fn make(call: Call, chart: Chart<Mode, Event>, take controller: Controller<Mode>
     :is_active => _ = chart.is_active(controller, :delayed)
     :ticks_left => _ = chart.ticks_left(controller, :delayed)
     :ticks_until_timeout => _ = chart.ticks_until_timeout(controller)
+    :shift_timer => _ = chart.shift_timer(edit controller, :delayed, 0)
   }
 }
 
