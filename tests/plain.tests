@@ -1,6 +1,6 @@
 // A plain statechart that walks its tree, and keeps a Set of modes and a Map of timers. It shares
 // the package's description types, but none of its code.
-import modes { Action, ChartError, Transition, Tree, Trigger }
+import modes { Action, ChartError, ShiftError, Transition, Tree, Trigger }
 import ./helpers { Numbered }
 
 pub type Mode = Numbered<64>
@@ -29,13 +29,17 @@ pub fn Plain.send(edit self, event: Event, facts: [Condition]) -> List<Action<Mo
 // Goes a tick at a time, and returns the actions of each step.
 pub fn Plain.advance(edit self, ticks: Int, facts: [Condition]) -> List<List<Action<Mode>>> {
   var steps = @settle(facts)
-  for _ in 0..ticks { steps += @tick(facts) }
+  steps += @time_out(facts)
+  for _ in 0..ticks {
+    for _, edit left in @timers { left -= 1 }
+    steps += @time_out(facts)
+  }
+
   steps
 }
 
-fn Plain.tick(edit self, facts: [Condition]) -> List<List<Action<Mode>>> {
-  for _, edit left in @timers { left -= 1 }
-
+// Delivers the timeout of each timer that has no ticks left.
+fn Plain.time_out(edit self, facts: [Condition]) -> List<List<Action<Mode>>> {
   var steps = List<List<Action<Mode>>>()
   if not @timers.any((_, left) => left == 0) { return steps }
   for mode in inner_first(@tree) {
@@ -88,6 +92,18 @@ pub fn Plain.next_timeout(edit self, edit ticks: Int, facts: [Condition]) -> Lis
   mode = try inner_first(@tree).first_where(each => @timers.get(each) == 0)
   _ = @timers.swap_remove(mode)
   @follow(@first_enabled(mode, :timeout, facts))
+}
+
+pub fn Plain.shift_timer(edit self, mode: Mode, ticks: Int) -> Int {
+  had = @timers.get(mode) else fail ShiftError.not_running
+  wanted = i128(had) + i128(ticks)
+  for (each, timer) in timer_lengths(@tree) {
+    if each == mode and timer is some(length) and wanted > length { fail ShiftError.too_long }
+  }
+
+  left = if wanted < 0 { 0 } else { Int(wanted) }
+  @timers[mode] = left
+  left
 }
 
 // A group only gets a trigger that nothing inside it wants.

@@ -72,6 +72,7 @@ fn random_description(edit rng: Rng) -> (Tree<Mode>, List<Row>) {
 
 test "a controller that's saved and restored at every turn agrees with the plain version" (
   seed: u32,
+  has_shifts: Bool,
 ) {
   var rng = random.new(seed)
   (tree, rows) = random_description(edit rng)
@@ -80,6 +81,7 @@ test "a controller that's saved and restored at every turn agrees with the plain
   expect chart.start().1.list() == plain.start()
 
   for _ in 0..30 {
+    if has_shifts { shift_some(edit rng, chart, edit controller, edit plain) }
     facts = random_facts(edit rng)
     if rng.below(2) == 0 {
       event = pick(edit rng, Event.all)
@@ -95,6 +97,42 @@ test "a controller that's saved and restored at every turn agrees with the plain
     expect chart.restless_mode(controller, Conditions.of(facts)) == plain.restless_mode(facts)
     controller = chart.restore(controller.save())
     expect_agreement(chart, controller, plain)
+  }
+}
+
+// Most shifts are of running timers, and many land on or beside a limit.
+fn random_shift(edit rng: Rng, plain: Plain) -> (Mode, Int) {
+  running = plain.timers.keys()
+  mode = pick(edit rng, if running.is_empty() or rng.below(4) == 0 { all_modes } else { running })
+  left = plain.timers.get(mode) else 0
+  small = rng.below(15) - 7
+  large = random_length(edit rng)
+  sizes = [small, small, small, -left, 1 - left, large, -large, Int.min_value(), Int.max_value()]
+  (mode, pick(edit rng, sizes))
+}
+
+// Makes up to two shifts in both versions. Half of the time it makes none.
+fn shift_some(
+  edit rng: Rng,
+  chart: Chart<Mode, Event, Condition>,
+  edit controller: Controller<Mode>,
+  edit plain: Plain,
+) {
+  for _ in 0..pick(edit rng, [0, 0, 1, 2]) {
+    (mode, ticks) = random_shift(edit rng, plain)
+    before = controller.save()
+    left = chart.shift_timer(edit controller, mode, ticks) catch refusal {
+      expect controller.save() == before
+      _ = plain.shift_timer(mode, ticks) catch expected {
+        expect refusal == expected
+        continue
+      }
+
+      panic("the plain version made a shift that was refused")
+    }
+
+    expect left == plain.shift_timer(mode, ticks)
+    expect_agreement(chart, chart.restore(controller.save()), plain)
   }
 }
 
@@ -129,7 +167,10 @@ fn lengthen_timers(edit rng: Rng, edit tree: Tree<Mode>) {
   }
 }
 
-test "events between timeouts agree with the plain version, with timers of any length" (seed: u32) {
+test "events between timeouts agree with the plain version, with timers of any length" (
+  seed: u32,
+  has_shifts: Bool,
+) {
   var rng = random.new(seed)
   var (tree, rows) = random_description(edit rng)
   if rng.below(2) == 0 { lengthen_timers(edit rng, edit tree) }
@@ -138,6 +179,7 @@ test "events between timeouts agree with the plain version, with timers of any l
   _ = plain.start()
 
   for _ in 0..40 {
+    if has_shifts { shift_some(edit rng, chart, edit controller, edit plain) }
     facts = random_facts(edit rng)
     if rng.below(2) == 0 {
       event = pick(edit rng, Event.all)
@@ -157,7 +199,10 @@ test "events between timeouts agree with the plain version, with timers of any l
   }
 }
 
-test "one long advance gives the same steps as the waits that it adds up" (seed: u32) {
+test "one long advance gives the same steps as the waits that it adds up" (
+  seed: u32,
+  has_shifts: Bool,
+) {
   var rng = random.new(seed)
   var (tree, rows) = random_description(edit rng)
   lengthen_timers(edit rng, edit tree)
@@ -166,8 +211,9 @@ test "one long advance gives the same steps as the waits that it adds up" (seed:
   _ = plain.start()
 
   for _ in 0..10 {
+    if has_shifts { shift_some(edit rng, chart, edit controller, edit plain) }
     facts = random_facts(edit rng)
-    var steps = List<List<Action<Mode>>>(), expected = plain.settle(facts), ticks = 0
+    var steps = List<List<Action<Mode>>>(), expected = plain.advance(0, facts), ticks = 0
 
     // No wait goes past a timeout, since a short timer that restarts could fill a long one.
     for _ in 0..rng.below(6) {
@@ -208,6 +254,34 @@ test "any ticks leave a controller with no step waiting, however they're batched
 
     var no_ticks: Ticks = 0
     expect chart.next_timeout(edit whole, edit no_ticks, facts) is none
+  }
+}
+
+test "a shifted timer runs out just when the answer said, and once, however the ticks are batched" (
+  seed: u32,
+) {
+  var rng = random.new(seed)
+  (tree, rows) = random_description(edit rng)
+  chart = Chart<Mode, Event, Condition>.compile(tree, rows)
+  var controller = chart.start().0
+  for _ in 0..10 {
+    chart.advance(edit controller, rng.below(3), Conditions.of(random_facts(edit rng)), _ => {})
+    running = outer_first(tree).filter(mode => chart.ticks_left(controller, mode) is not none)
+    mode = rng.choice(running) else return
+    answer = chart.shift_timer(edit controller, mode, rng.below(7) - 4) catch :too_long { continue }
+
+    var passed = 0, is_left = false
+    while passed <= answer and not is_left {
+      facts = Conditions.of(random_facts(edit rng))
+      ticks = rng.below(5)
+      passed += ticks
+      chart.advance(edit controller, ticks, facts, step => {
+        if step.has(:exit(mode)) { is_left = true }
+      })
+
+      expected = if passed < answer { some(answer - passed) } else { none }
+      expect is_left or chart.ticks_left(controller, mode) == expected
+    }
   }
 }
 
