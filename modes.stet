@@ -99,6 +99,11 @@ pub spec fn Chart.steps_to_rest(
 // The tree that was compiled, and then each of the trees inside it.
 pub spec fn Chart.subtrees(self) -> [Tree<Mode>] { @numbering.subtrees }
 
+// The length that the caller's tree gives a mode's timer.
+pub spec fn Chart.timer_length(self, mode: Mode) -> TimerLength? {
+  @subtrees()[try @numbering.find(mode)].timer
+}
+
 pub fn Chart.compile(
   tree: Tree<Mode>,
   transitions: [Transition<Mode, Event, Condition>],
@@ -396,6 +401,31 @@ pub fn Chart.ticks_left(self, controller: Controller<Mode>, mode: Mode) -> Ticks
 pub fn Chart.shift_timer(self, edit controller: Controller<Mode>, mode: Mode, ticks: Int) -> Ticks
     fails ShiftError {
   require @can_run(controller)
+  claim never allocates
+  claim terminates
+  claim if @is_valid(old controller) { @is_valid(controller) }
+  claim if @is_valid(old controller) and @has_needed_timers(old controller) {
+    @has_needed_timers(controller)
+  }
+
+  // It's refused just when the timer isn't running or would be too long, and then changes nothing.
+  claim if fails { identical(controller, old controller) }
+  claim if @ticks_left(old controller, mode) is some(had) {
+    if had + ticks > (@timer_length(mode) else 0) {
+      fails :too_long
+    } else {
+      succeeds and result == max(had + ticks, 0)
+    }
+  } else {
+    fails :not_running
+  }
+
+  // The timer has what the answer says, and no mode or other timer changes.
+  claim controller.state.active == old controller.state.active
+  claim if @is_valid(old controller) and succeeds {
+    @numbering.find(mode) is some(shifted)
+      and @machine.is_shift(old controller.state, shifted, result, controller.state)
+  }
 
   at = @numbering.find(mode) else fail :not_running
   @machine.shift_timer(edit controller.state, at, ticks)

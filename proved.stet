@@ -160,6 +160,7 @@ pub type Call<M: Enum, E: Enum> =
   | send(E)
   | advance(Ticks)
   | next_timeout(Ticks)
+  | shift_timer(M, Int)
   | read(M)
   | restore(u64, u64)
 
@@ -183,6 +184,9 @@ fn run<M: Enum, E: Enum, C: Enum>(
         if chart.next_timeout(edit controller, edit left, conditions) is some(step) {
           read_all(step)
         }
+      }
+      :shift_timer(mode, ticks) => {
+        _ = chart.shift_timer(edit controller, mode, ticks) catch _ { continue }
       }
       :read(mode) => {
         _ = (chart.is_active(controller, mode), chart.ticks_left(controller, mode))

@@ -120,6 +120,15 @@ pub spec fn Machine.is_wait(self, before: State, ticks: Int, after: State) -> Bo
   }
 }
 
+// Whether a mode's timer now has `left` ticks, and no mode or other timer has changed.
+pub spec fn Machine.is_shift(self, before: State, mode: Int, left: Int, after: State) -> Bool {
+  after.active == before.active
+    and (@timer(after, mode) is some(now) and now == left)
+    and every other in 0..64 {
+      other == mode or @timer(after, other) == @timer(before, other)
+    }
+}
+
 // Whether every running timer has more than `ticks` left.
 pub spec fn Machine.outlasts(self, state: State, ticks: Int) -> Bool {
   every mode in 0..64 {

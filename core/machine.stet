@@ -6,7 +6,8 @@ import ./hierarchy { Hierarchy, Ticks, replacing_obeys, root }
 import ./lanes as lane_word { has_counted, no_more_are_due }
 import ./timers {
   Timers, TooWide, active_modes_are_apart, counting_down, due_lane_has_a_mode, fewer_are_due,
-  nothing_starts_due, region_is_isolated, replacing_timers, running_lanes_are_owned, stopping,
+  nothing_starts_due, region_is_isolated, replacing_timers, running_lanes_are_owned, shifting,
+  stopping,
 }
 
 // A machine that would take more automatic steps than this in a row is restless, and takes none.
@@ -247,6 +248,23 @@ ShiftError is Shown {
 // Adds `ticks` to a running timer, and returns what it then has left.
 pub fn Machine.shift_timer(self, edit state: State, mode: Bit, ticks: Int) -> Ticks
     fails ShiftError {
+  claim if fails { state == old state }
+  claim if @timer(old state, mode) is some(before) {
+    if before + ticks > (@timers.length(mode) else 0) {
+      fails :too_long
+    } else {
+      succeeds and result == max(before + ticks, 0)
+    }
+  } else {
+    fails :not_running
+  }
+
+  claim if @is_valid(old state) and succeeds {
+    @is_valid(state) and @is_shift(old state, mode, result, state)
+  }
+
+  claim if @is_valid(old state) and @has_needed_timers(old state) { @has_needed_timers(state) }
+
   had = @ticks_left(state, mode) else fail :not_running
   length = @hierarchy.nodes[mode].timer else panic("a running timer has a length")
 
@@ -255,6 +273,11 @@ pub fn Machine.shift_timer(self, edit state: State, mode: Bit, ticks: Int) -> Ti
 
   left = max(had + ticks, 0)
   state.timers = @timers.with_ticks(state.timers, mode, u64(left))
+  proof if @is_valid(old state) {
+    active_modes_are_apart(@timers, @hierarchy, state.active, state.active)
+    shifting(@timers, old state.timers, state.active, mode, state.timers)
+  }
+
   left
 }
 

@@ -254,8 +254,15 @@ pub fn Timers.stopped(self, word: u64, mode: Bit) -> u64 {
 
 // The word in which an active mode's timer has `ticks` left.
 pub fn Timers.with_ticks(self, word: u64, mode: Bit, ticks: u64) -> u64 {
+  claim @ticks(result, mode) == ticks
+  claim every at in 0..64 {
+    @covers(mode, at) or has_bit(result, at) == has_bit(word, at)
+  }
+
   timer = @by_mode[mode] else panic("only a mode with a timer can have ticks left")
-  @stopped(word, mode) | timer.lane.started(ticks)
+  after = @stopped(word, mode) | timer.lane.started(ticks)
+  proof same_bits_same_ticks(timer.lane, after, timer.lane.started(ticks))
+  after
 }
 
 // The bit that's set while an active mode's timer is running. Returns none if it has no timer.

@@ -272,6 +272,29 @@ pub proof fn stopping(timers: Timers, word: u64, active: u64, mode: Bit, after: 
   }
 }
 
+pub proof fn shifting(timers: Timers, word: u64, active: u64, mode: Bit, after: u64) {
+  require timers.are_possible(word, active), timers.are_apart(active), has_bit(active, mode)
+  require timers.ticks(after, mode) is some(left) and left <= (timers.length(mode) else 0)
+  require every at in 0..64 {
+    timers.covers(mode, at) or has_bit(after, at) == has_bit(word, at)
+  }
+
+  claim timers.are_possible(after, active)
+  claim every other in 0..64 {
+    if other != mode and has_bit(active, other) {
+      timers.ticks(after, other) == timers.ticks(word, other)
+    }
+  }
+
+  prove every other in 0..64 {
+    if other != mode and has_bit(active, other) {
+      timers.ticks(after, other) == timers.ticks(word, other)
+    }
+  } by {
+    same_lane_bits(timers, other, after, word)
+  }
+}
+
 // A timer that has just started has at least a tick to go, so a transition makes no lane due.
 pub proof fn nothing_starts_due(
   timers: Timers,
