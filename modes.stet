@@ -104,6 +104,11 @@ pub spec fn Chart.timer_length(self, mode: Mode) -> TimerLength? {
   @subtrees()[try @numbering.find(mode)].timer
 }
 
+// Whether the actions that a step has yet to give include this mode's exit.
+pub spec fn Chart.leaves(self, taken: Step<Mode>, mode: Mode) -> Bool {
+  @numbering.is_in(step.change_of(taken).exits, mode)
+}
+
 pub fn Chart.compile(
   tree: Tree<Mode>,
   transitions: [Transition<Mode, Event, Condition>],

@@ -129,6 +129,73 @@ pub fn only_ticks_shorten_a_wait(
   _ = chart.next_timeout(edit controller, edit ticks, conditions)
 }
 
+// The harm to rule out is that putting off a defrost switches a relay, or cuts the compressor's
+// delay short. Only the wait that's named can change, and only in the way that was asked for.
+pub fn a_shift_disturbs_nothing_else(
+  chart: LargeChart,
+  edit controller: Controller<Name>,
+  shifted: Name,
+  ticks: Int,
+) {
+  proved require chart.is_valid(controller)
+  claim every mode: Name {
+    chart.is_active(controller, mode) == chart.is_active(old controller, mode)
+  }
+
+  claim every mode: Name {
+    if chart.ticks_left(old controller, mode) is some(had) {
+      chart.ticks_left(controller, mode) is some(left)
+        and (left >= had or (mode == shifted and ticks < 0))
+        and (left <= had or (mode == shifted and ticks > 0))
+    } else {
+      chart.ticks_left(controller, mode) is none
+    }
+  }
+
+  _ = chart.shift_timer(edit controller, shifted, ticks) catch _ { return }
+}
+
+// What had happened when `wait_out_a_shift` stopped.
+pub spec data Wait { answer: Int, passed: Int, was_left: Bool }
+
+// Shifts a timer, and then gives the controller any events and batches of ticks until that stops.
+pub fn wait_out_a_shift(
+  chart: LargeChart,
+  edit controller: Controller<Name>,
+  mode: Name,
+  ticks: Int,
+  turns: [(Name?, Ticks, Conditions<Numbered<64>>)],
+) -> ProofOnly<Wait> {
+  proved require chart.is_valid(controller)
+
+  // Unless its mode was left, it's on course for the answer, or it stopped just then.
+  claim if succeeds and not result.was_left {
+    result.passed + (chart.ticks_left(controller, mode) else 0) == result.answer
+  }
+
+  answer = chart.shift_timer(edit controller, mode, ticks)
+  spec var passed = 0
+  spec var was_left = false
+  for (event, batch, conditions) in turns {
+    invariant chart.is_valid(controller)
+    invariant was_left
+      or (chart.ticks_left(controller, mode) is some(left) and passed + left == answer)
+
+    var rest: Ticks = batch
+    taken = if event is some(name) {
+      some(chart.send(edit controller, name, conditions))
+    } else {
+      chart.next_timeout(edit controller, edit rest, conditions)
+    }
+
+    spec passed += batch - rest
+    spec was_left = was_left or (taken is some(step) and chart.leaves(step, mode))
+    if chart.ticks_left(controller, mode) is none { break }
+  }
+
+  proof_only(Wait { answer, passed, was_left })
+}
+
 // The harm to rule out is that a mistake in a chart makes a relay chatter. If no timeout is due and
 // no time passes, a controller goes quiet within 64 steps. A restless one doesn't move at all.
 pub fn count_steps_in_no_time(
