@@ -133,6 +133,7 @@ bench/main.stet times a chart of 64 modes, with nine parallel parts and nine run
 | A tick, with a timeout every sixth | 8 ns |
 | A tick, with an automatic transition in each part, at rest | 25 ns |
 | The same, restless in all nine | 2 µs |
+| Shifting a timer | 4 ns |
 | Compiling the chart | 26 µs |
 
 Each automatic step first looks ahead to where the controller would rest, so a run of 64 costs about as much as 2,200 events.

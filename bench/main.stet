@@ -131,6 +131,12 @@ fn main() {
     (edit it, _) => advance(chart, edit it, 1000),
   )
 
+  // The shifts take up to eight ticks off a timer, and then give them back.
+  time("a shift", chart, many, (edit it, turn) => {
+    ring = events[turn / 2 % 4096].number
+    chart.shift_timer(edit it, member(ring, 0), if turn % 2 == 0 { -ring } else { ring })
+  })
+
   resting = compile(automatic_rows([:inactive(group(0))]))
   restless = compile(automatic_rows([]))
   time(
