@@ -14,12 +14,14 @@ type Condition = cold | high_pressure
 type Row = Transition<Mode, Event, Condition>
 
 const tree: Tree<Mode> = all_of(:pump, [
-  one_of(:coil, [leaf(:clear), leaf(:defrosting, timer: 600)]),
+  one_of(:coil, [leaf(:clear, timer: 2700), leaf(:defrosting, timer: 600)]),
   one_of(:compressor, [leaf(:delayed, timer: 180), leaf(:running)]),
 ])
 
 const chart = Chart<Mode, Event, Condition>.compile(tree, [
   Row { from: :clear, on: :event(:frost), to: :defrosting, when: [:holds(:cold)] },
+  Row { from: :clear, on: :timeout, to: :defrosting, when: [:active(:running)] },
+  Row { from: :clear, on: :timeout, to: :clear },
   Row { from: :defrosting, on: :timeout, to: :clear },
   Row { from: :defrosting, on: :automatic, to: :clear, when: [:inactive(:running)] },
 
@@ -58,8 +60,11 @@ fn main() {
   sensors.set(:high_pressure, false)
   chart.advance(edit pump, 0, sensors, perform)  // compressor on
 
-  perform(chart.send(edit pump, :frost, sensors))  // valve reversed
-  chart.advance(edit pump, 0, sensors, perform)
+  // A defrost is 100 seconds away, and someone is in the shower. Put it off for five minutes.
+  chart.advance(edit pump, 2400, sensors, perform)
+  left = chart.shift_timer(edit pump, :clear, 300)
+  Console.print("defrost in {left} s")  // defrost in 400 s
+  chart.advance(edit pump, left, sensors, perform)  // valve reversed
 
   pump = chart.restore(pump.save())
   chart.advance(edit pump, 0, sensors, perform)
@@ -79,6 +84,7 @@ demo/main.stet is a fuller heat pump: `stet build demo/main.stet -o tmp/demo && 
 | `chart.send(…)` | Delivers an event, and returns its step. |
 | `chart.advance(…)` | Lets ticks pass, and hands you each automatic step and each timeout's step. You choose how long a tick is. |
 | `chart.next_timeout(…)` | The same, a step at a time, for actions that may fail or send events. |
+| `chart.shift_timer(…)` | Gives a running timer more ticks or fewer, and returns what it then has left, or fails with a `ShiftError`. |
 | `chart.restless_mode(…)` | Returns a mode if the controller is restless under these conditions, so that you can raise an alarm. It changes nothing. |
 | `chart.is_active`, `ticks_left`, `ticks_until_timeout` | Read a controller. The last says how long you may sleep, and only counts timers. |
 | `controller.save()`, `chart.restore(saved)` | Turn a controller into two u64s and back. Words that break the tree's rules, or have lost a timer, are refused. |
@@ -107,6 +113,19 @@ Three warnings:
 - **Conditions apply from the start of the ticks that they're given with.** When a sensor changes, let the elapsed ticks pass with the old conditions, and then 0 with the new.
 - **Restlessness holds back automatic trips too.** A trip on an event of its own still works. An inner automatic step also goes before an outer trip, so guard a start against whatever would trip it.
 - **A torn save can end a wait early,** since a lost timer looks spent. Write both words in one operation.
+
+## Shifting a timer
+`chart.shift_timer(edit controller, mode, ticks)` gives the running timer of a mode or a group that many more ticks, or fewer if `ticks` is negative. It returns the ticks that the timer then has left, so a shift of 0 just reads them.
+
+- **A shift isn't a step.** It has no actions, lets no time pass and takes no automatic step. `ticks_until_timeout` follows it at once.
+- **Taking off all that's left, or more, leaves 0.** The timeout comes when ticks next pass, even 0, in the usual order. Until then the timer isn't spent, and can be given time again.
+- **A shift is forgotten when the mode is left.** The next entry starts the timer with its usual length. A save keeps the shift.
+- **It fails with `:not_running`** if the mode is inactive, isn't in the tree or has no timer, or if its timer is spent. A shift that fails changes nothing.
+- **It fails with `:too_long` if the timer would have more than its length,** so you can give back only what has passed or been taken off. To leave room for more, give the mode a longer timer, and shift it down after each entry.
+
+Two warnings:
+- **Let the elapsed ticks pass before you shift.** Otherwise they come off the shifted timer, which then runs out sooner than you expect.
+- **Don't shift every timer in a loop of timeouts to 0 as it starts.** `next_timeout` would then always have another step, with no time passing, and that doesn't count as restless. Leave each a tick.
 
 ## Saving and restoring
 `restore` fails with `:impossible_modes` if the modes break the tree's rules. Otherwise it fails with `:impossible_timers` if the timers don't fit those modes, or if an active mode that *always times out* has a stopped timer. You can then start afresh.
@@ -148,12 +167,14 @@ These hold for every chart that compiles, with a controller that it started or r
 - **A waiting automatic step comes first, and takes no time.** `next_timeout` takes one just when the controller is neither at rest nor restless.
 - **Otherwise `next_timeout` delivers each timeout on time.** The ticks that it uses come off every running timer, and it stops at the first that runs out. That timer is then spent, and none inside its mode was waiting. `ticks_until_timeout` gives the least time that any has left.
 - **`advance` leaves no timeout waiting, and the controller at rest or restless.** So does `next_timeout`, when it returns none. If no automatic step is waiting and no timer runs out, all of the ticks come off every timer.
-- **No chart chatters.** With no timeout due, no time passing and the same conditions, a controller takes at most 64 steps, and a restless one takes none. `restless_mode` answers just when there would be a 65th, with the first mode that it would leave.
+- **No chart chatters.** With no timeout due, no time passing, no shift and the same conditions, a controller takes at most 64 steps, and a restless one takes none. `restless_mode` answers just when there would be a 65th, with the first mode that it would leave.
+- **A shift changes one timer by what was asked, down to 0, and answers with what's left.** It changes no mode and no other timer. It's refused just when the timer isn't running or would have more than its length, and then changes nothing.
+- **A shifted timer runs out just when the answer said,** whatever events and batches of ticks follow through `send` and `next_timeout`, unless it's shifted again or its mode is left.
 - **A chart has the transitions that you wrote, and no others.** Each mode's are in your order, with your guards, on any of the 64 conditions and any mode's timer. The modes that always time out are just those that your transitions make so, by the rule above.
 - **A transition leaves only what it should.** That's its target and what's inside it, and what's inside each group of alternatives around the target, unless one of those alternatives holds both of its ends. It enters its target. Wherever that leaves a choice, and at the start, a group takes its first alternative.
 - **`restore` accepts exactly the words that obey the tree and have lost no timer:** the modes follow the first rule above, only active modes have timers, none with more than its length, and each active mode that always times out has its timer running. That includes words that the transitions could never lead to.
-- **A chart takes back every save of a controller that it alone has run,** even one made between two timeouts of a tick. The controller comes back as it was.
-- **A running controller never panics, loops forever or allocates,** whatever events, ticks and saved words it's given. That includes `advance` and reading the actions, but not what your own closure does. Your program's proofs can't build on this: `must not panic` rejects calls such as `send`, so use `must only panic explicitly`.
+- **A chart takes back every save of a controller that it alone has run,** even one made after a shift, or between two timeouts of a tick. The controller comes back as it was.
+- **A running controller never panics, loops forever or allocates,** whatever events, ticks, shifts and saved words it's given. That includes `advance` and reading the actions, but not what your own closure does. Your program's proofs can't build on this: `must not panic` rejects calls such as `send`, so use `must only panic explicitly`.
 
 ### Checked at run time
 - Each call that takes a controller checks that it came from a chart with the same tree, and panics if not. That compares 64-bit hashes, so it catches a mistake, but not two trees that were made to collide.
@@ -163,9 +184,9 @@ These hold for every chart that compiles, with a controller that it started or r
 An `Enum` that you write by hand has to give each value its own position, below its count. Two values with one position are taken for each other, and one that's out of range may panic.
 
 ### Only tested
-These are tested by examples, and by running random charts against a plain statechart (tests/plain.tests). Those have up to 64 modes, 64 conditions and timers of up to 63 bits, and get events between timeouts and between automatic steps.
+These are tested by examples, and by running random charts against a plain statechart (tests/plain.tests). Those have up to 64 modes, 64 conditions and timers of up to 63 bits, and get events and shifts between timeouts and between automatic steps.
 - `leaf`, `one_of` and `all_of` build the right Tree. `compile` accepts the descriptions that it should, and gives the right error for the others.
 - The order among parallel parts: which wins a clash, whose actions come first, and whose timeout goes first in a tie.
-- `advance` hands over every automatic step and every timeout's step. Under the same conditions, they're the same however the ticks are batched.
+- `advance` hands over every automatic step and every timeout's step. Under the same conditions, they're the same however the ticks are batched, with or without shifts.
 - A live controller can be handed to another chart with the same tree and timer lengths, which runs it by its own transitions.
 - The layout of the saved words, and that `can_run` tells different trees apart.

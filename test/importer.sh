@@ -11,7 +11,12 @@ cd "$folder/user"
 rm -f src/main.tests
 stet add "$package" acme/modes
 sed -n '/^```stet$/,/^```$/p' "$package/README.md" | grep -v '^```' > src/main.stet
-expected=$(printf 'pressure falls\ncompressor on\nvalve reversed\ncompressor off\nvalve back')
+expected='pressure falls
+compressor on
+defrost in 400 s
+valve reversed
+compressor off
+valve back'
 test "$(stet run src/main.stet)" = "$expected"
 
 # A `proved require` on any `pub fn` here, even in core/, makes every user redo our proofs.
