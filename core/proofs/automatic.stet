@@ -113,7 +113,6 @@ proof fn alike_choices(machine: Machine, one: State, other: State, conditions: u
       rule.guards.pass(one, conditions) == rule.guards.pass(other, conditions)
     } by {
       unfold rule.is_sound(source, machine.hierarchy, machine.timers)
-      prove one.timers & rule.guards.stopped == other.timers & rule.guards.stopped
     }
   }
 }
@@ -187,7 +186,6 @@ proof fn alike_outcomes(
       and source < one.tree.nodes.size {
     rest = waiting & ~bit(source)
     unblocked = rest & ~one.tree.nodes[source].ancestors
-    bits.clearing_shrinks(waiting, source, one.tree.nodes[source].ancestors)
     alike_outcomes(machine, one, other, rest, replaced, ours, theirs)
     alike_outcomes(machine, one, other, unblocked, replaced, ours, theirs)
     if one.choice(source) is some(rule) {

@@ -227,5 +227,6 @@ pub proof fn no_more_are_due(lanes: Lanes, before: u64, after: u64) {
   spec are_due = lanes.due(after)
   claim are_due <= were_due
 
+  // A subset of a word's bits is no larger as a number.
   prove are_due & were_due == are_due
 }
