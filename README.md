@@ -160,24 +160,27 @@ Each automatic step first looks ahead to where the controller would rest, so a r
 ## What's proved, and what's tested
 ### Proved
 These hold for every chart that compiles, with a controller that it started or restored, and for automatic steps as for others. They're proved for the types in proved.stet, which allow any tree of up to 64 modes, 100 events and 64 conditions. core/behavior.stet and core/compiled.stet define the claims' terms.
-- **Each active group of alternatives has exactly one active mode.** An active parallel group has all of its parts, and nothing is active inside a mode that isn't. That's in terms of your own Tree and `is_active`.
-- **An inner transition takes precedence over an outer one.** Each exit and entry comes from the first enabled transition of a mode that has no enabled one inside it. Each such transition is taken, unless it clashes with one that is.
+
+The rules about steps are proved for `send` and `next_timeout`. That `advance` hands you the same steps is only tested.
+- **Each active group of alternatives has exactly one active mode.** An active parallel group has all of its parts active, and nothing is active inside a mode that isn't.
+- **An inner transition takes precedence over an outer one.** A mode takes its first enabled transition, unless a mode inside it has one too, or it clashes with another that's taken. The step does nothing else.
 - **Exits come before entries.** A mode is left before the group around it, and entered after it. No mode changes without an action.
 - **Leaving a mode cancels its timer, and no other.** Entering one starts its timer in full. A transition leaves every other timer as it was, even one with 0 ticks left.
 - **A waiting automatic step comes first, and takes no time.** `next_timeout` takes one just when the controller is neither at rest nor restless.
-- **Otherwise `next_timeout` delivers each timeout on time.** The ticks that it uses come off every running timer, and it stops at the first that runs out. That timer is then spent, and none inside its mode was waiting. `ticks_until_timeout` gives the least time that any has left.
+- **Otherwise `next_timeout` delivers each timeout on time.** It counts all the running timers down together, and stops at the first that runs out. In a tie, a mode goes before the groups around it. `ticks_until_timeout` gives the least time that any timer has left.
 - **`advance` leaves no timeout waiting, and the controller at rest or restless.** So does `next_timeout`, when it returns none. If no automatic step is waiting and no timer runs out, all of the ticks come off every timer.
-- **No chart chatters.** With no timeout due, no time passing, no shift and the same conditions, a controller takes at most 64 steps, and a restless one takes none. `restless_mode` answers just when there would be a 65th, with the first mode that it would leave.
+- **At most 64 automatic steps come in a row,** with no event, timeout, shift or change of conditions between them. A restless controller takes none. `restless_mode` answers just when there would be a 65th, with the first mode that it would leave. Those 64 steps can still switch a relay on and off many times.
 - **A shift changes one timer by what was asked, down to 0, and answers with what's left.** It changes no mode and no other timer. It's refused just when the timer isn't running or would have more than its length, and then changes nothing.
-- **A shifted timer runs out just when the answer said,** whatever events and batches of ticks follow through `send` and `next_timeout`, unless it's shifted again or its mode is left.
-- **A chart has the transitions that you wrote, and no others.** Each mode's are in your order, with your guards, on any of the 64 conditions and any mode's timer. The modes that always time out are just those that your transitions make so, by the rule above.
-- **A transition leaves only what it should.** That's its target and what's inside it, and what's inside each group of alternatives around the target, unless one of those alternatives holds both of its ends. It enters its target. Wherever that leaves a choice, and at the start, a group takes its first alternative.
-- **`restore` accepts exactly the words that obey the tree and have lost no timer:** the modes follow the first rule above, only active modes have timers, none with more than its length, and each active mode that always times out has its timer running. That includes words that the transitions could never lead to.
+- **A shifted timer runs out just when the answer said,** whatever events and batches of ticks follow, unless it's shifted again or its mode is left.
+- **A chart has the transitions that you wrote, and no others.** Each mode's are in your order, with your guards. They decide which modes always time out, just as "Saving and restoring" says.
+- **A transition enters its target, and leaves only what it should.** It leaves the target if that was active. In each group of alternatives around the target, it also leaves the active alternative, unless that holds both `from` and `to`. Which alternative a group starts in, when the transition doesn't say, is only tested.
+- **`restore` accepts exactly the words that fit the chart.** The modes have to follow the first rule above. Only active modes may have timers, none with more than its length, and each active mode that always times out has to have its timer running. So it accepts words in which any other mode has lost its timer, and words that the transitions could never lead to.
 - **A chart takes back every save of a controller that it alone has run,** even one made after a shift, or between two timeouts of a tick. The controller comes back as it was.
-- **A running controller never panics, loops forever or allocates,** whatever events, ticks, shifts and saved words it's given. That includes `advance` and reading the actions, but not what your own closure does. Your program's proofs can't build on this: `must not panic` rejects calls such as `send`, so use `must only panic explicitly`.
+- **A running controller never panics, loops forever or allocates,** whatever events, shifts, saved words and ticks (0 or more) it's given. That includes `advance` and looping over the actions, but not what your own closure does. Your program's proofs can't build on this: `must not panic` rejects calls such as `send`, so use `must only panic explicitly`.
 
 ### Checked at run time
 - Each call that takes a controller checks that it came from a chart with the same tree, and panics if not. That compares 64-bit hashes, so it catches a mistake, but not two trees that were made to collide.
+- Ticks that pass can't be negative. Giving `advance` a negative count panics, so measure time by a clock that's never set back.
 - `compile` checks that each timer was given a lane that's wide enough. It isn't proved to end, or not to panic.
 
 ### Not checked
@@ -186,6 +189,8 @@ An `Enum` that you write by hand has to give each value its own position, below 
 ### Only tested
 These are tested by examples, and by running random charts against a plain statechart (tests/plain.tests). Those have up to 64 modes, 64 conditions and timers of up to 63 bits, and get events and shifts between timeouts and between automatic steps.
 - `leaf`, `one_of` and `all_of` build the right Tree. `compile` accepts the descriptions that it should, and gives the right error for the others.
+- A group of alternatives starts in the first that you wrote, both at `start` and when a transition leaves the choice open.
+- The cases of your own variants are never taken for each other, as modes, events or conditions.
 - The order among parallel parts: which wins a clash, whose actions come first, and whose timeout goes first in a tie.
 - `advance` hands over every automatic step and every timeout's step. Under the same conditions, they're the same however the ticks are batched, with or without shifts.
 - A live controller can be handed to another chart with the same tree and timer lengths, which runs it by its own transitions.
