@@ -25,3 +25,9 @@ if grep '^Proved' proved.txt; then
   echo "a program with no claims of its own had to prove the package's" >&2
   exit 1
 fi
+
+# The tests end in .in, since they only compile beside README.md's code.
+for tests in "$package"/test/readme/*.in; do
+  cp "$tests" "src/$(basename "$tests" .in)"
+done
+stet test
