@@ -6,7 +6,9 @@ A Stet package for nested and parallel state machines. A controller's state is t
 Add the package with `stet add PATH/TO/THIS/FOLDER acme/modes`, under any scope that you like. Modes, events and conditions are your own variants.
 
 ```stet
-import acme/modes { Chart, Conditions, Step, Transition, Tree, all_of, leaf, one_of }
+import acme/modes {
+  Chart, Conditions, Controller, Step, Ticks, Transition, Tree, all_of, leaf, one_of,
+}
 
 type Mode = pump | coil | clear | defrosting | compressor | delayed | running
 type Event = frost | satisfied
@@ -47,30 +49,51 @@ fn perform(step: Step<Mode>) {
   }
 }
 
+// What woke the caller.
+type Cause = time | event(Event) | shift(Mode, Int) | sensor(Condition, Bool)
+
+// The rule for waking: the elapsed ticks under the old conditions, then the cause, then 0 ticks.
+fn wake(
+  edit pump: Controller<Mode>,
+  edit sensors: Conditions<Condition>,
+  elapsed: Ticks,
+  cause: Cause,
+) {
+  chart.advance(edit pump, elapsed, sensors, perform)
+  match cause {
+    :time => {}
+    :event(event) => perform(chart.send(edit pump, event, sensors))
+    :shift(mode, ticks) => _ = chart.shift_timer(edit pump, mode, ticks)
+    :sensor(condition, is_true) => sensors.set(condition, is_true)
+  }
+
+  chart.advance(edit pump, 0, sensors, perform)
+}
+
 fn main() {
+  var sensors = Conditions<Condition>.of([:cold, :high_pressure])
   var (pump, first_step) = chart.start()
   perform(first_step)
-
-  // Let 0 ticks pass after starting, restoring, each event and each change in the conditions.
-  var sensors = Conditions<Condition>.of([:cold, :high_pressure])
   chart.advance(edit pump, 0, sensors, perform)
-  chart.advance(edit pump, 200, sensors, perform)  // The delay ends, but nothing starts.
 
+  wake(edit pump, edit sensors, 180, :time)  // The delay ends, but nothing starts.
   Console.print("pressure falls")
-  sensors.set(:high_pressure, false)
-  chart.advance(edit pump, 0, sensors, perform)  // compressor on
+  wake(edit pump, edit sensors, 20, :sensor(:high_pressure, false))  // compressor on
+
+  // An event ends a sleep of 1000 seconds. None of them come off the delay that it starts.
+  wake(edit pump, edit sensors, 1000, :event(:satisfied))  // compressor off
+  Console.print("restart in {chart.ticks_left(pump, :delayed) else 0} s")  // restart in 180 s
+  wake(edit pump, edit sensors, 180, :time)  // compressor on
 
   // A defrost is 100 seconds away, and someone is in the shower. Put it off for five minutes.
-  chart.advance(edit pump, 2400, sensors, perform)
-  left = chart.shift_timer(edit pump, :clear, 300)
-  Console.print("defrost in {left} s")  // defrost in 400 s
-  chart.advance(edit pump, left, sensors, perform)  // valve reversed
+  wake(edit pump, edit sensors, 1220, :shift(:clear, 300))
+  Console.print("defrost in {chart.ticks_left(pump, :clear) else 0} s")  // defrost in 400 s
+  wake(edit pump, edit sensors, 400, :time)  // valve reversed
 
   pump = chart.restore(pump.save())
   chart.advance(edit pump, 0, sensors, perform)
 
-  perform(chart.send(edit pump, :satisfied, sensors))  // compressor off
-  chart.advance(edit pump, 0, sensors, perform)  // valve back
+  wake(edit pump, edit sensors, 60, :event(:satisfied))  // compressor off, valve back
 }
 ```
 demo/main.stet is a fuller heat pump: `stet build demo/main.stet -o tmp/demo && tmp/demo`.
@@ -88,6 +111,17 @@ demo/main.stet is a fuller heat pump: `stet build demo/main.stet -o tmp/demo && 
 | `chart.restless_mode(…)` | Returns a mode if the controller is restless under these conditions, so that you can raise an alarm. It changes nothing. |
 | `chart.is_active`, `ticks_left`, `ticks_until_timeout` | Read a controller. The last says how long you may sleep, and only counts timers. |
 | `controller.save()`, `chart.restore(saved)` | Turn a controller into two u64s and back. Words that break the tree's rules, or have lost a timer, are refused. |
+
+## Sleeping and waking
+You may sleep for as long as `ticks_until_timeout` says. Whatever wakes you, there's one rule, which `wake` follows above:
+
+1. **Let the elapsed ticks pass, under the old conditions.**
+2. **Give the event, the shift or the new conditions.**
+3. **Let 0 ticks pass.**
+
+Two warnings:
+- **In any other order, a delay can be lost.** Ticks that you report after an event or a shift come off the timer that it started or shifted. Conditions apply from the start of the ticks that they're given with.
+- **Oversleeping squeezes steps into one moment.** You still get every step, in order, but all at once. So a whole defrost can begin and end in one call, and a compressor that a timeout stops can restart with no rest.
 
 ## What a step does
 - **Guards** are `:holds(condition)`, `:unless(condition)`, `:active(mode)`, `:inactive(mode)` and `:spent(mode)`. All of a transition's have to pass. They see the modes and timers as they were before the step.
@@ -109,8 +143,7 @@ A transition that's `on: :automatic` is enabled whenever its mode is active and 
 - **If more than 64 would follow in a row, the controller is *restless*,** and takes none of them, in any part. Events, timeouts and ticks go on, and automatic steps resume as soon as it's no longer restless. `restless_mode` names the first mode that the 65th step would leave.
 - **A transition that stays enabled is a loop.** So give one from a group to a mode inside it a guard such as `:inactive(target)`.
 
-Three warnings:
-- **Conditions apply from the start of the ticks that they're given with.** When a sensor changes, let the elapsed ticks pass with the old conditions, and then 0 with the new.
+Two warnings:
 - **Restlessness holds back automatic trips too.** A trip on an event of its own still works. An inner automatic step also goes before an outer trip, so guard a start against whatever would trip it.
 - **A torn save can end a wait early,** since a lost timer looks spent. Write both words in one operation.
 
@@ -122,9 +155,6 @@ Three warnings:
 - **A shift is forgotten when the mode is left.** The next entry starts the timer with its usual length. A save keeps the shift.
 - **It fails with `:not_running`** if the mode is inactive, isn't in the tree or has no timer, or if its timer is spent. A shift that fails changes nothing.
 - **It fails with `:too_long` if the timer would have more than its length,** so you can give back only what has passed or been taken off. To leave room for more, give the mode a longer timer, and shift it down after each entry.
-
-Two warnings:
-- **Let the elapsed ticks pass before you shift.** Otherwise they come off the shifted timer, which then runs out sooner than you expect.
 - **Don't shift every timer in a loop of timeouts to 0 as it starts.** `next_timeout` would then always have another step, with no time passing, and that doesn't count as restless. Leave each a tick.
 
 ## Saving and restoring

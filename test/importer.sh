@@ -13,6 +13,9 @@ stet add "$package" acme/modes
 sed -n '/^```stet$/,/^```$/p' "$package/README.md" | grep -v '^```' > src/main.stet
 expected='pressure falls
 compressor on
+compressor off
+restart in 180 s
+compressor on
 defrost in 400 s
 valve reversed
 compressor off
