@@ -54,3 +54,11 @@ test "the demo's coil follows its compressor, and its delay waits out a second o
   expect printed.contains("restored in [pump, on, duty, heating, coil, clear, compressor, delayed]")
   expect printed.contains("[high_pressure]\n0 seconds pass, with []\n    -delayed +running\n")
 }
+
+test "the demo enters its active modes again after restoring" {
+  expect main() == 0
+  printed = Console.print.calls.map(call => call.args.t).join("\n")
+  expect printed.contains(
+    "delayed]\n    +pump +on +duty +heating +coil +clear +compressor +delayed\n119 seconds"
+  )
+}

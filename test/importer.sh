@@ -18,6 +18,8 @@ restart in 180 s
 compressor on
 defrost in 400 s
 valve reversed
+valve reversed
+compressor on
 compressor off
 valve back'
 test "$(stet run src/main.stet)" = "$expected"
