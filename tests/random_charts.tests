@@ -466,3 +466,15 @@ test "equipment that follows the actions has exactly one of each active group's 
     expect outer_first(tree).all(mode => on.has(mode) == chart.is_active(controller, mode))
   }
 }
+
+test "equipment matches its controller again after a power cut between any two steps" (seed: u32) {
+  var rng = random.new(seed)
+  (tree, rows) = random_description(edit rng)
+  chart = Chart<Mode, Event, Condition>.compile(tree, rows)
+  for saved in random_saves(edit rng, chart) {
+    var controller = chart.restore(saved), on = Set<Mode>()
+    facts = Conditions.of(random_facts(edit rng))
+    chart.advance(edit controller, 0, facts, step => perform(edit on, tree, step))
+    expect outer_first(tree).all(mode => on.has(mode) == chart.is_active(controller, mode))
+  }
+}
