@@ -18,6 +18,7 @@
 12. A shifted timer runs out just when the shift's answer said, once, however the ticks are batched, unless it's shifted again or its mode is left.
 13. A shift never changes which modes are active or any other timer, and never allocates. One that's refused changes nothing.
 14. No timer ever has more left than its length. A shift that asks for that is refused, and isn't cut down to fit.
+15. The step that `entries` gives enters exactly the active modes, once each, and each after the group around it. Asking for it never changes the controller or allocates.
 
 ## Other rules
 - An inner transition that's enabled holds back the outer ones, even if it then loses to a transition in an earlier parallel part.

@@ -90,7 +90,10 @@ fn main() {
   Console.print("defrost in {chart.ticks_left(pump, :clear) else 0} s")  // defrost in 400 s
   wake(edit pump, edit sensors, 400, :time)  // valve reversed
 
+  // A power cut drops the relays, and restoring doesn't switch them.
+  Console.print("power cut")
   pump = chart.restore(pump.save())
+  perform(chart.entries(pump))  // valve reversed, compressor on
   chart.advance(edit pump, 0, sensors, perform)
 
   wake(edit pump, edit sensors, 60, :event(:satisfied))  // compressor off, valve back
@@ -111,6 +114,7 @@ demo/main.stet is a fuller heat pump: `stet build demo/main.stet -o tmp/demo && 
 | `chart.restless_mode(…)` | Returns a mode if the controller is restless under these conditions, so that you can raise an alarm. It changes nothing. |
 | `chart.is_active`, `ticks_left`, `ticks_until_timeout` | Read a controller. The last says how long you may sleep, and only counts timers. |
 | `controller.save()`, `chart.restore(saved)` | Turn a controller into two u64s and back. Words that break the tree's rules, or have lost a timer, are refused. |
+| `chart.entries(controller)` | Returns a step that enters each active mode, to switch your equipment on after restoring. It changes nothing. |
 
 ## Sleeping and waking
 You may sleep for as long as `ticks_until_timeout` says. Whatever wakes you, there's one rule, which `wake` follows above:
@@ -166,6 +170,23 @@ Two warnings:
 - **This is no checksum, so still write both words in one operation.** Words from two different saves can pass, and give a mode the wrong time left.
 - **Words are judged by the transitions of the chart that restores them.** If an update makes a mode always time out, an old save in which its timer was spent is refused. The new chart can still run such a controller if it's handed over live, but refuses its saves until that mode has been left.
 - **Keep a version beside the words.** They're for one tree and its timer lengths, and `restore` can't tell when another tree's words happen to fit.
+
+## After a power cut
+`restore` gives no actions. So perform `chart.entries(controller)`, and then let 0 ticks pass. That step enters each active mode, groups included, in the usual order, and has no exits. You can ask for it at any time, and asking starts no timer and takes no automatic step or timeout.
+
+Two warnings:
+- **Time without power isn't counted.** Each timer carries on with what it had left when it was saved.
+- **A compressor that's restored as running starts at once,** however short the cut was. To make it wait, send the event that stops it, and let 0 ticks pass. Perform none of those steps, since everything is already off, and only then ask for the entries:
+
+```stet
+fn restore_with_delay(saved: (u64, u64), sensors: Conditions<Condition>) -> Controller<Mode> {
+  var pump = chart.restore(saved)
+  _ = chart.send(edit pump, :satisfied, sensors)
+  chart.advance(edit pump, 0, sensors, _ => {})
+  perform(chart.entries(pump))
+  pump
+}
+```
 
 ## What fits
 - 64 modes, counting groups, and 64 conditions. There's no limit on events or transitions, but with 64 modes each event takes about 2 KB, even if nothing handles it.

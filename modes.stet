@@ -213,6 +213,15 @@ pub fn Chart.start(self) -> (Controller<Mode>, Step<Mode>) {
   (Controller { state, fingerprint: @fingerprint }, step.of(change, @numbering.modes))
 }
 
+// A step that enters each active mode, for equipment that has lost its state, as in a power cut.
+// Asking for it changes nothing, so it starts no timer and takes no step that's waiting.
+pub fn Chart.entries(self, controller: Controller<Mode>) -> Step<Mode> {
+  from self
+  require @can_run(controller)
+
+  step.of(Change { exits: 0, entries: controller.state.active }, @numbering.modes)
+}
+
 // Whether the controller came from this chart, or one with the same tree and timer lengths. Every
 // other call that takes a controller requires it.
 pub fn Chart.can_run(self, controller: Controller<Mode>) -> Bool {
@@ -453,6 +462,7 @@ RestoreError is Shown {
 // Brings back a saved controller, with no actions. The chart needs the same tree and timer lengths
 // as when it was saved. Its transitions may differ, and it's by those that the words are judged: an
 // active mode that always times out has to have its timer running, or it would miss its limit.
+// To make the equipment match it, perform its `entries`.
 pub fn Chart.restore(self, saved: (u64, u64)) -> Controller<Mode> fails RestoreError {
   claim never allocates
   claim never panics

@@ -94,8 +94,9 @@ fn main() {
   saved = pump.save()
   Console.print("saved as {saved}")
   pump = chart.restore(saved)
-  settle(edit pump, sensors: [])
   Console.print("restored in {Mode.all.filter(mode => chart.is_active(pump, mode))}")
+  perform(chart.entries(pump))
+  settle(edit pump, sensors: [])
 
   wait(edit pump, 119)
   wait(edit pump, 1, [:high_pressure])

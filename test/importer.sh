@@ -18,6 +18,7 @@ restart in 180 s
 compressor on
 defrost in 400 s
 valve reversed
+power cut
 valve reversed
 compressor on
 compressor off
@@ -35,4 +36,5 @@ fi
 for tests in "$package"/test/readme/*.in; do
   cp "$tests" "src/$(basename "$tests" .in)"
 done
+sed 's|^import modes|import acme/modes|' "$package/tests/helpers.tests" > src/helpers.tests
 stet test

@@ -33,6 +33,7 @@ type Call =
   | ticks_left
   | ticks_until_timeout
   | shift_timer
+  | entries
 
 fn make(call: Call, chart: Chart<Mode, Event>, take controller: Controller<Mode>) {
   var ticks: modes.Ticks = 180
@@ -45,6 +46,7 @@ fn make(call: Call, chart: Chart<Mode, Event>, take controller: Controller<Mode>
     :ticks_left => _ = chart.ticks_left(controller, :delayed)
     :ticks_until_timeout => _ = chart.ticks_until_timeout(controller)
     :shift_timer => _ = chart.shift_timer(edit controller, :delayed, 0)
+    :entries => _ = chart.entries(controller)
   }
 }
 

@@ -22,6 +22,10 @@ pub fn Plain.start(edit self) -> List<Action<Mode>> {
   @perform(Move { entries: entering(@tree, @tree.mode) })
 }
 
+pub fn Plain.entries(self) -> List<Action<Mode>> {
+  outer_first(@tree).filter(mode => @active.has(mode)).map(mode => Action<Mode>.enter(mode))
+}
+
 pub fn Plain.send(edit self, event: Event, facts: [Condition]) -> List<Action<Mode>> {
   @follow(@choose(@tree, :event(event), facts))
 }

@@ -141,6 +141,7 @@ fn expect_agreement(
   controller: Controller<Mode>,
   plain: Plain,
 ) {
+  expect chart.entries(controller).list() == plain.entries()
   expect chart.ticks_until_timeout(controller) == plain.timers.values().min()
   for mode in outer_first(plain.tree) {
     expect chart.is_active(controller, mode) == plain.active.has(mode)
@@ -473,6 +474,7 @@ test "equipment matches its controller again after a power cut between any two s
   chart = Chart<Mode, Event, Condition>.compile(tree, rows)
   for saved in random_saves(edit rng, chart) {
     var controller = chart.restore(saved), on = Set<Mode>()
+    perform(edit on, tree, chart.entries(controller))
     facts = Conditions.of(random_facts(edit rng))
     chart.advance(edit controller, 0, facts, step => perform(edit on, tree, step))
     expect outer_first(tree).all(mode => on.has(mode) == chart.is_active(controller, mode))

@@ -1,4 +1,11 @@
 // Tests of README.md's own code. test/importer.sh runs them beside it, in a user's project.
+import ./helpers { actions }
+
+fn steps(edit pump: Controller<Mode>, ticks: Ticks, true_ones: [Condition] = []) -> List<Text> {
+  var taken = List<Text>()
+  chart.advance(edit pump, ticks, Conditions.of(true_ones), step => taken.push(actions(step)))
+  taken
+}
 
 // What `perform` has printed, after its first `skipped` lines.
 fn switched(skipped: Size = 0) -> List<Text> {
@@ -7,17 +14,13 @@ fn switched(skipped: Size = 0) -> List<Text> {
 
 test "an event that wakes the caller leaves the compressor its whole delay" {
   var pump = chart.start().0, sensors = Conditions<Condition>.of([])
-  chart.advance(edit pump, 200, sensors, _ => {})
+  _ = steps(edit pump, 200)
 
   wake(edit pump, edit sensors, 1000, :event(:satisfied))
   expect switched() == ["compressor off"]
   expect chart.ticks_left(pump, :delayed) == 180 and chart.ticks_left(pump, :clear) == 1500
-
-  var steps = List<List<modes.Action<Mode>>>()
-  chart.advance(edit pump, 179, sensors, step => steps.push(step.list()))
-  expect steps == []
-  chart.advance(edit pump, 1, sensors, step => steps.push(step.list()))
-  expect steps == [[], [:exit(:delayed), :enter(:running)]]
+  expect steps(edit pump, 179) == []
+  expect steps(edit pump, 1) == ["", "-delayed +running"]
 }
 
 // The ticks until something wakes the caller, which sleeps no longer than its timers allow.
@@ -60,4 +63,51 @@ test "a caller that sleeps switches what one that stays awake does, and leaves n
     var no_ticks: Ticks = 0
     expect chart.next_timeout(edit pump, edit no_ticks, sensors) is none
   }
+}
+
+const defrosting_words: (u64, u64) = (91, 1001)
+const first_entries = "+pump +coil +clear +compressor +delayed"
+
+test "a pump that's restored while defrosting gives its entries, and keeps its time" {
+  var pump = chart.start().0
+  _ = steps(edit pump, 2800)
+  expect pump.save() == defrosting_words
+
+  pump = chart.restore(defrosting_words)
+  for _ in 0..2 {
+    expect actions(chart.entries(pump)) == "+pump +coil +defrosting +compressor +running"
+  }
+
+  expect pump.save() == defrosting_words
+  expect steps(edit pump, 499) == []
+  expect steps(edit pump, 1) == ["-defrosting +clear"]
+}
+
+test "asking for the entries starts no timer, and takes no timeout or automatic step" {
+  var pump = chart.start().0
+  expect actions(chart.entries(pump)) == first_entries
+
+  _ = chart.shift_timer(edit pump, :delayed, -180)
+  expect actions(chart.entries(pump)) == first_entries and chart.ticks_left(pump, :delayed) == 0
+
+  expect steps(edit pump, 0, [:high_pressure]) == [""]
+  expect actions(chart.entries(pump)) == first_entries
+  expect steps(edit pump, 0) == ["-delayed +running"]
+}
+
+test "a restored compressor that's stopped before its entries waits out its whole delay" {
+  var pump = chart.restore(defrosting_words)
+  expect actions(chart.send(edit pump, :satisfied, Conditions.of([]))) == "-running +delayed"
+  expect steps(edit pump, 0) == ["-defrosting +clear"]
+  expect actions(chart.entries(pump)) == first_entries and chart.ticks_left(pump, :delayed) == 180
+
+  expect restore_with_delay(defrosting_words, Conditions.of([])).save() == pump.save()
+  expect switched() == []
+}
+
+test "the entries are those of the moment that they were asked for" {
+  var pump = chart.start().0
+  entries = chart.entries(pump)
+  _ = steps(edit pump, 2800)
+  expect actions(entries) == first_entries
 }
