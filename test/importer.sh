@@ -2,15 +2,8 @@
 # Runs README.md's example in a project of its own, as a user would.
 set -eu
 
-package=$PWD
-folder=$(mktemp -d)
-trap 'rm -rf "$folder"' EXIT
+. test/readme/project.sh
 
-stet new "$folder/user" tool empty
-cd "$folder/user"
-rm -f src/main.tests
-stet add "$package" acme/modes
-sed -n '/^```stet$/,/^```$/p' "$package/README.md" | grep -v '^```' > src/main.stet
 expected='pressure falls
 compressor on
 compressor off
