@@ -26,4 +26,21 @@ expect_named demo 's/:event(:demand)/:timeout/' "idle $no_timer"
 expect_named readme "$(add_row 'from: :running, on: :timeout, to: :delayed')" "running $no_timer"
 expect_named readme "$(add_row 'from: :clear, on: :event(:frost), to: :running')" "$crosses"
 
+cases=$(printf ' | extra_%s' $(seq 64))
+leaves=$(printf ', leaf(:extra_%s)' $(seq 64))
+
+# Each case of ChartError.
+for program in readme demo; do
+  expect_named $program "s/| running$/&$cases/; s/leaf(:running)/&$leaves/" \
+    'a chart has room for 64 modes, counting its groups'
+  expect_named $program "s/| high_pressure$/&$cases/" 'a chart has room for 64 conditions'
+  expect_named $program 's/timer: 180/timer: 1 << 60/' 'the timers need 75 bits, and there are 64'
+  expect_named $program 's/leaf(:running)/&, leaf(:clear)/' 'clear is in the tree twice'
+  expect_named $program 's/leaf(:running)/one_of(:running, [])/' \
+    'running is a group of alternatives, but has none'
+  expect_named $program 's/, leaf(:running)//' "a transition names running, which isn't in the tree"
+  expect_named $program 's/:spent(:delayed)/:spent(:coil)/' "coil $no_timer"
+  expect_named $program "$(add_row 'from: :clear, on: :automatic, to: :running')" "$crosses"
+done
+
 exit $status
