@@ -28,7 +28,8 @@ const tree: Tree<Mode> = one_of(:pump, [
   leaf(:tripped),
 ])
 
-// A constant is compiled along with the program, so a mistake in the chart stops the build.
+// A constant is compiled along with the program, so a mistake in the chart stops the build. The
+// compiler only names it if the panic shows its `text()`.
 const chart = Chart<Mode, Event, Condition>.compile(tree, [
   Row { from: :idle, on: :event(:demand), to: :heating },
   Row { from: :heating, on: :event(:satisfied), to: :idle },
@@ -52,7 +53,9 @@ const chart = Chart<Mode, Event, Condition>.compile(tree, [
   // A trip stops every part.
   Row { from: :on, on: :event(:overpressure), to: :tripped },
   Row { from: :tripped, on: :event(:reset), to: :on, when: [:unless(:high_pressure)] },
-])
+]) catch mistake {
+  panic("{mistake.text()}")
+}
 
 // A real pump would switch its relays here.
 fn perform(step: Step<Mode>) {
