@@ -30,4 +30,5 @@ for tests in "$package"/test/readme/*.in; do
   cp "$tests" "src/$(basename "$tests" .in)"
 done
 sed 's|^import modes|import acme/modes|' "$package/tests/helpers.tests" > src/helpers.tests
+sed 's/timer: 2700/timer: 420/' src/main.stet > src/longer.stet
 stet test
