@@ -112,7 +112,7 @@ demo/main.stet is a fuller heat pump: `stet build demo/main.stet -o tmp/demo && 
 | `chart.can_run(controller)` | Says whether the controller came from a chart with this tree and these timer lengths. The calls below panic on one that didn't. |
 | `chart.send(…)` | Delivers an event, and returns its step. |
 | `chart.advance(…)` | Lets ticks pass, and hands you each automatic step and each timeout's step. You choose how long a tick is. |
-| `chart.next_timeout(…)` | The same, a step at a time, for actions that may fail or send events. |
+| `chart.next_timeout(…)` | The same, a step at a time, for actions that may fail, send events or shift timers. |
 | `chart.shift_timer(…)` | Gives a running timer more ticks or fewer, and returns what it then has left, or fails with a `ShiftError`. |
 | `chart.restless_mode(…)` | Returns a mode if the controller is restless under these conditions, so that you can raise an alarm. It changes nothing. |
 | `chart.is_active`, `ticks_left`, `ticks_until_timeout` | Read a controller. The last says how long you may sleep, and only counts timers. |
@@ -161,8 +161,28 @@ Two warnings:
 - **Taking off all that's left, or more, leaves 0.** The timeout comes when ticks next pass, even 0, in the usual order. Until then the timer isn't spent, and can be given time again.
 - **A shift is forgotten when the mode is left.** The next entry starts the timer with its usual length. A save keeps the shift.
 - **It fails with `:not_running`** if the mode is inactive, isn't in the tree or has no timer, or if its timer is spent. A shift that fails changes nothing.
-- **It fails with `:too_long` if the timer would have more than its length,** so you can give back only what has passed or been taken off. To leave room for more, give the mode a longer timer, and shift it down after each entry.
+- **It fails with `:too_long` if the timer would have more than its length,** so you can give back only what has passed or been taken off.
 - **Don't shift every timer in a loop of timeouts to 0 as it starts.** `next_timeout` would then always have another step, with no time passing, and that doesn't count as restless. Leave each a tick.
+
+### Leaving room for a shift
+Give the mode a longer timer, and shift it down straight after each step that enters it, before any more ticks pass. That takes `next_timeout`, since `advance` lets the rest of its ticks pass before you can shift. If `clear` has a timer of 420, this makes it last 120, however the ticks are batched:
+
+```stet
+// Use this for the steps of `start` and `send` too.
+fn perform_and_shift(edit pump: Controller<Mode>, step: Step<Mode>) {
+  perform(step)
+  if step.has(:enter(:clear)) { _ = chart.shift_timer(edit pump, :clear, -300) }
+}
+
+// Use this in place of every `advance`, even of 0 ticks.
+fn advance_and_shift(edit pump: Controller<Mode>, ticks: Ticks, sensors: Conditions<Condition>) {
+  var left: Ticks = ticks
+  while chart.next_timeout(edit pump, edit left, sensors) is some(step) {
+    perform_and_shift(edit pump, step)
+  }
+}
+```
+A step that you don't perform, as after a power cut, still needs its shift. But don't shift for the step that `entries` gives, which starts no timer.
 
 ## Saving and restoring
 `restore` fails with `:impossible_modes` if the modes break the tree's rules. Otherwise it fails with `:impossible_timers` if the timers don't fit those modes, or if an active mode that *always times out* has a stopped timer. You can then start afresh.

@@ -307,9 +307,10 @@ pub fn Chart.advance(
   }
 }
 
-// Does what `advance` does a step at a time, for actions that may fail, send events or change the
-// conditions. It takes the time that passed off `ticks`. Call it until it returns none, even once
-// `ticks` is 0, since several timers can run out together, and automatic steps take no time.
+// Does what `advance` does a step at a time, for actions that may fail, send events, shift timers
+// or change the conditions. It takes the time that passed off `ticks`. Call it until it returns
+// none, even once `ticks` is 0, since several timers can run out together, and automatic steps take
+// no time.
 pub fn Chart.next_timeout(
   self,
   edit controller: Controller<Mode>,

@@ -1,21 +1,5 @@
 // README.md's way to leave room for a shift. Here `clear` has a timer of 420, and should last 120.
 
-// A caller that follows README.md, and shifts `clear` down once it has been entered.
-fn perform_and_shift(edit pump: Controller<Mode>, step: Step<Mode>) {
-  perform(step)
-  if step.has(:enter(:clear)) { _ = chart.shift_timer(edit pump, :clear, -300) }
-}
-
-fn advance_and_shift(edit pump: Controller<Mode>, ticks: Ticks, sensors: Conditions<Condition>) {
-  var was_entered = false
-  chart.advance(edit pump, ticks, sensors, step => {
-    perform(step)
-    if step.has(:enter(:clear)) { was_entered = true }
-  })
-
-  if was_entered and chart.is_active(pump, :clear) { _ = chart.shift_timer(edit pump, :clear, -300) }
-}
-
 // What `perform` has printed, after its first `skipped` lines.
 fn switched(skipped: Size = 0) -> List<Text> {
   Console.print.calls[skipped..].map(call => call.args.t)
