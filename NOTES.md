@@ -1,8 +1,5 @@
 # Notes
 
-## Open question
-**Should a shift be able to leave a timer with more than its length?** The ticket on shifts gives no upper limit, and none of its cases goes past the length. For now such a shift is refused. `restore` refuses a timer with more than its length, which catches some torn saves, so allowing the shift would break rule 6. `restore` could be loosened instead, but for every program, and only as far as the timer's lane reaches: 255 ticks for a lone timer of 180, and no further at all for one of 255. More than that needs wider lanes, which changes the saved words.
-
 ## Rules that always hold
 1. Each active group of alternatives has exactly one active mode. Each part of an active parallel group is active, and nothing is active inside a mode that isn't.
 2. An inner transition takes precedence over an outer one.
