@@ -480,3 +480,55 @@ test "equipment matches its controller again after a power cut between any two s
     expect outer_first(tree).all(mode => on.has(mode) == chart.is_active(controller, mode))
   }
 }
+
+// The alternatives that aren't the first in their groups.
+fn later_alternatives(tree: Tree<Mode>) -> List<Mode> {
+  inner = tree.children.flat_map(later_alternatives)
+  if tree.kind == :parallel { inner } else { tree.children[1..].map(child => child.mode) + inner }
+}
+
+fn is_within(tree: Tree<Mode>, mode: Mode, group: Mode) -> Bool {
+  mode == group or (parent_of(tree, mode) is some(parent) and is_within(tree, parent, group))
+}
+
+// Guards each way into one of two modes on the other being inactive.
+fn interlock(tree: Tree<Mode>, rows: [Row], one: Mode, other: Mode) -> List<Row> {
+  rows.map(row => {
+    if is_within(tree, row.to, one) {
+      Row { ..row, when: row.when + [:inactive(other)] }
+    } else if is_within(tree, row.to, other) {
+      Row { ..row, when: row.when + [:inactive(one)] }
+    } else {
+      row
+    }
+  })
+}
+
+test "two interlocked modes in parallel parts are never active together" (seed: u32) {
+  var rng = random.new(seed)
+  (tree, rows) = random_description(edit rng)
+  for _ in 0..8 {
+    one = rng.choice(later_alternatives(tree)) else return
+    other = pick(edit rng, later_alternatives(tree))
+    if not crosses_parts(tree, Row { from: one, on: :automatic, to: other }) { continue }
+
+    // Random rows seldom lead to both, so add some that do.
+    var ways_in = List<Row>()
+    for mode in [one, other] {
+      way = Row {
+        from: try parent_of(tree, mode),
+        on: :automatic,
+        to: mode,
+        when: [:inactive(mode)],
+      }
+
+      ways_in += rng.sample([way] + Event.all.map(event => Row { ..way, on: :event(event) }), 2)
+    }
+
+    chart = Chart<Mode, Event, Condition>.compile(tree, interlock(tree, ways_in + rows, one, other))
+    for saved in random_saves(edit rng, chart) {
+      controller = chart.restore(saved)
+      expect not (chart.is_active(controller, one) and chart.is_active(controller, other))
+    }
+  }
+}
