@@ -154,6 +154,16 @@ Two warnings:
 - **Restlessness holds back automatic trips too.** A trip on an event of its own still works. An inner automatic step also goes before an outer trip, so guard a start against whatever would trip it.
 - **A torn save can end a wait early,** since a lost timer looks spent. Write both words in one operation.
 
+## Keeping two modes apart
+**Two guards don't make an interlock.** Guards see the modes from before the step, and parallel parts move together. So if `defrosting` is guarded by `:inactive(:running)`, and `running` by `:inactive(:defrosting)`, both can come on in one step.
+
+**To keep two modes from ever being active together, put them in different alternatives of one `one_of`,** as in `one_of(:pump, [leaf(:delayed, timer: 180), leaf(:running), leaf(:defrosting)])`. Then no transition or save can make both active, and a step leaves one before it enters the other.
+
+If they have to stay in parallel parts, guards will do if you keep all three of these rules. Neither `compile` nor `restore` checks such an interlock.
+- **Make each an alternative in a `one_of`, and not its first,** which can be entered with no guard.
+- **Guard every transition to either, or to a mode inside it,** on the other being inactive.
+- **Don't let one step enter both.** No event may have such a transition to each, and only one of the two may have automatic ones. Timeouts are safe, since each is a step of its own.
+
 ## Shifting a timer
 `chart.shift_timer(edit controller, mode, ticks)` gives the running timer of a mode or a group that many more ticks, or fewer if `ticks` is negative. It returns the ticks that the timer then has left, so a shift of 0 just reads them.
 

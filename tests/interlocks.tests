@@ -21,6 +21,11 @@ fn first_steps(tree: Tree<Mode>, rows: [Row]) -> List<Text> {
   steps
 }
 
+test "two guards both see the modes from before the step, so they aren't an interlock" {
+  expect first_steps(parts, [defrost, run]) == ["-delayed -clear +defrosting +running"]
+}
+
 test "an interlock lets only one of its modes come on" {
-  expect first_steps(parts, [defrost, run]) == ["-delayed +running"]
+  tree: Tree<Mode> = one_of(:pump, [leaf(:delayed, timer: 180), leaf(:running), leaf(:defrosting)])
+  expect first_steps(tree, [run, Row { ..defrost, from: :delayed }]) == ["-delayed +running"]
 }

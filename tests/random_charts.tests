@@ -491,17 +491,21 @@ fn is_within(tree: Tree<Mode>, mode: Mode, group: Mode) -> Bool {
   mode == group or (parent_of(tree, mode) is some(parent) and is_within(tree, parent, group))
 }
 
-// Guards each way into one of two modes on the other being inactive.
+// Follows README.md. Each way into one of two modes is guarded by its rival being inactive, and is
+// dropped if it could be taken in the same step as an earlier way into that rival.
 fn interlock(tree: Tree<Mode>, rows: [Row], one: Mode, other: Mode) -> List<Row> {
-  rows.map(row => {
-    if is_within(tree, row.to, one) {
-      Row { ..row, when: row.when + [:inactive(other)] }
-    } else if is_within(tree, row.to, other) {
-      Row { ..row, when: row.when + [:inactive(one)] }
-    } else {
-      row
+  var kept = List<Row>()
+  for row in rows {
+    (mode, rival) = if is_within(tree, row.to, one) { (one, other) } else { (other, one) }
+    if not is_within(tree, row.to, mode) {
+      kept.push(row)
+    } else if row.on == :timeout
+        or not kept.any(earlier => earlier.on == row.on and is_within(tree, earlier.to, rival)) {
+      kept.push(Row { ..row, when: row.when + [:inactive(rival)] })
     }
-  })
+  }
+
+  kept
 }
 
 test "two interlocked modes in parallel parts are never active together" (seed: u32) {
