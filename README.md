@@ -260,6 +260,7 @@ The rules about steps are proved for `send` and `next_timeout`. That `advance` h
 - **A transition enters its target, and leaves only what it should.** It leaves the target if that was active. In each group of alternatives around the target, it also leaves the active alternative, unless that holds both `from` and `to`. Which alternative a group starts in, when the transition doesn't say, is only tested.
 - **`restore` accepts exactly the words that fit the chart.** The modes have to follow the first rule above. Only active modes may have timers, none with more than its length, and each active mode that always times out has to have its timer running. So it accepts words in which any other mode has lost its timer, and words that the transitions could never lead to.
 - **A chart takes back every save of a controller that it alone has run,** even one made after a shift, or between two timeouts of a tick. The controller comes back as it was.
+- **`entries` enters each active mode once, and no other.** It has no exits, and enters a mode after the group around it. It can't change the controller, and never allocates.
 - **A running controller never panics, loops forever or allocates,** whatever events, shifts, saved words and ticks (0 or more) it's given. That includes `advance` and looping over the actions, but not what your own closure does. Your program's proofs can't build on this: `must not panic` rejects calls such as `send`, so use `must only panic explicitly`.
 
 ### Checked at run time
@@ -279,3 +280,6 @@ These are tested by examples, and by running random charts against a plain state
 - `advance` hands over every automatic step and every timeout's step. Under the same conditions, they're the same however the ticks are batched, with or without shifts.
 - A live controller can be handed to another chart with the same tree and timer lengths, which runs it by its own transitions.
 - The layout of the saved words, and that `can_run` tells different trees apart.
+- The three rules for an interlock between parallel parts.
+
+The code on this page is tested too, in a project of its own (test/). That covers the rule for waking, making a restored compressor wait, leaving room for a shift, and that a build names each kind of mistake in a chart.

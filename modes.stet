@@ -109,6 +109,11 @@ pub spec fn Chart.leaves(self, taken: Step<Mode>, mode: Mode) -> Bool {
   @numbering.is_in(step.change_of(taken).exits, mode)
 }
 
+// Whether the actions that a step has yet to give include this mode's entry.
+pub spec fn Chart.enters(self, taken: Step<Mode>, mode: Mode) -> Bool {
+  @numbering.is_in(step.change_of(taken).entries, mode)
+}
+
 pub fn Chart.compile(
   tree: Tree<Mode>,
   transitions: [Transition<Mode, Event, Condition>],
@@ -218,6 +223,10 @@ pub fn Chart.start(self) -> (Controller<Mode>, Step<Mode>) {
 pub fn Chart.entries(self, controller: Controller<Mode>) -> Step<Mode> {
   from self
   require @can_run(controller)
+  claim never allocates
+  claim terminates
+  claim step.change_of(result) == Change { exits: 0, entries: controller.state.active }
+  claim if @is_valid(controller) { step.names(result, @numbering.modes) }
 
   step.of(Change { exits: 0, entries: controller.state.active }, @numbering.modes)
 }

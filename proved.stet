@@ -92,6 +92,31 @@ pub proof fn restoring_undoes_saving(chart: LargeChart, controller: Controller<N
   claim identical(chart.restore(controller.save()), controller)
 }
 
+// The harm to rule out is that the relays don't match the controller after a power cut. Its entries
+// switch a mode on once if it's active, and otherwise not at all. They switch nothing off.
+pub fn count_entries_and_exits(
+  chart: LargeChart,
+  controller: Controller<Name>,
+  mode: Name,
+) -> (Int, Int) {
+  proved require chart.is_valid(controller)
+  claim result == (if chart.is_active(controller, mode) { 1 } else { 0 }, 0)
+
+  var entries = 0, exits = 0
+  for action in chart.entries(controller) {
+    invariant exits == 0 and change_of(_rest).exits == 0
+    invariant entries + (if chart.enters(_rest, mode) { 1 } else { 0 })
+      == if chart.is_active(controller, mode) { 1 } else { 0 }
+
+    match action {
+      :enter(entered) => if entered == mode { entries += 1 }
+      :exit(_) => exits += 1
+    }
+  }
+
+  (entries, exits)
+}
+
 // The harm to rule out is that a compressor's delay is lost or cut short. Whatever the event, a
 // mode that's still active has at least as long to wait as it had, even if that was 0 ticks.
 pub fn no_event_shortens_a_wait(
@@ -259,6 +284,7 @@ fn run<M: Enum, E: Enum, C: Enum>(
         _ = (chart.is_active(controller, mode), chart.ticks_left(controller, mode))
         _ = (chart.ticks_until_timeout(controller), controller.save())
         _ = chart.restless_mode(controller, conditions)
+        read_all(chart.entries(controller))
       }
       :restore(active, timers) => controller = chart.restore((active, timers)) catch _ { continue }
     }
