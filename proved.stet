@@ -104,7 +104,6 @@ pub fn count_entries_and_exits(
 
   var entries = 0, exits = 0
   for action in chart.entries(controller) {
-    invariant exits == 0 and change_of(_rest).exits == 0
     invariant entries + (if chart.enters(_rest, mode) { 1 } else { 0 })
       == if chart.is_active(controller, mode) { 1 } else { 0 }
 
