@@ -168,7 +168,7 @@ If they have to stay in parallel parts, guards will do if you keep all three of 
 `chart.shift_timer(edit controller, mode, ticks)` gives the running timer of a mode or a group that many more ticks, or fewer if `ticks` is negative. It returns the ticks that the timer then has left, so a shift of 0 just reads them.
 
 - **A shift isn't a step.** It has no actions, lets no time pass and takes no automatic step. `ticks_until_timeout` follows it at once.
-- **Taking off all that's left, or more, leaves 0.** The timeout comes when ticks next pass, even 0, in the usual order. Until then the timer isn't spent, and can be given time again.
+- **Taking off all that's left, or more, leaves 0.** The timeout comes when ticks next pass, even 0, in the usual order. Until then the timer isn't spent, and can be given time again, which counts from 0.
 - **A shift is forgotten when the mode is left.** The next entry starts the timer with its usual length. A save keeps the shift.
 - **It fails with `:not_running`** if the mode is inactive, isn't in the tree or has no timer, or if its timer is spent. A shift that fails changes nothing.
 - **It fails with `:too_long` if the timer would have more than its length,** so you can give back only what has passed or been taken off.
