@@ -1,5 +1,5 @@
-import modes { Chart, Conditions, Controller, Ticks, Transition, Tree, all_of, leaf, one_of }
-import ./helpers { actions }
+import modes { Ticks, Transition, Tree, all_of, leaf, one_of }
+import ./rig { Rig }
 
 type Mode = pump | on | coil | clear | defrosting | compressor | delayed | running | tripped
 type Event = frost | reset
@@ -31,48 +31,18 @@ const rows: List<Row> = [
 // While the compressor is off, this makes a loop with the row that ends a defrost.
 const defrost_if_cold = Row { from: :clear, on: :automatic, to: :defrosting, when: [:holds(:cold)] }
 
-type Pump { chart: Chart<Mode, Event, Condition>, controller: Controller<Mode> }
-
-fn Pump.new(more_rows: [Row] = []) -> Pump {
-  chart = Chart<Mode, Event, Condition>.compile(tree, rows + more_rows)
-  Pump { controller: chart.start().0, chart }
-}
-
-fn Pump.advance(edit self, ticks: Ticks, true_ones: [Condition] = []) -> List<Text> {
-  var steps = List<Text>()
-  conditions = Conditions.of(true_ones)
-  @chart.advance(edit @controller, ticks, conditions, step => steps.push(actions(step)))
-  steps
-}
-
-fn Pump.next(edit self, edit ticks: Ticks) -> Text? {
-  actions(try @chart.next_timeout(edit @controller, edit ticks, Conditions.of([])))
-}
-
-fn Pump.frost(edit self, true_ones: [Condition] = []) -> Text {
-  actions(@chart.send(edit @controller, :frost, Conditions.of(true_ones)))
-}
-
-fn Pump.save_and_restore(edit self) { @controller = @chart.restore(@controller.save()) }
-
-fn Pump.ticks_left(self, mode: Mode) -> Ticks? { @chart.ticks_left(@controller, mode) }
-
-fn Pump.restless_mode(self, true_ones: [Condition]) -> Mode? {
-  @chart.restless_mode(@controller, Conditions.of(true_ones))
-}
-
 test "a delay that ends under high pressure waits for it to pass, even across a save" {
-  var pump = Pump()
+  var pump = Rig(tree, rows)
   expect pump.advance(179, [:demand]) == []
   expect pump.advance(1, [:demand, :high_pressure]) == [""]
-  pump.save_and_restore()
+  pump.restore(pump.save())
   expect pump.advance(0, [:demand]) == ["-delayed +running"]
 }
 
-fn defrosting_pump() -> Pump {
-  var pump = Pump()
+fn defrosting_pump() -> Rig<Mode, Event, Condition> {
+  var pump = Rig(tree, rows)
   expect pump.advance(180, [:demand]) == ["", "-delayed +running"]
-  expect pump.frost() == "-clear +defrosting"
+  expect pump.send(:frost) == "-clear +defrosting"
   pump
 }
 
@@ -84,44 +54,44 @@ test "one part follows another, before any time passes" {
 
 test "automatic steps come one at a time and take no ticks, with or without a save between them" {
   var pump = defrosting_pump(), ticks: Ticks = 100
-  expect pump.next(edit ticks) == "-running +delayed" and ticks == 100
-  if each(false, true) { pump.save_and_restore() }
-  expect pump.next(edit ticks) == "-defrosting +clear" and ticks == 100
-  expect pump.next(edit ticks) is none and ticks == 0
+  expect pump.next_timeout(edit ticks) == "-running +delayed" and ticks == 100
+  if each(false, true) { pump.restore(pump.save()) }
+  expect pump.next_timeout(edit ticks) == "-defrosting +clear" and ticks == 100
+  expect pump.next_timeout(edit ticks) is none and ticks == 0
   expect pump.ticks_left(:delayed) == 80
 }
 
 test "an event takes no automatic step, and the time to sleep only counts timers" {
-  var pump = Pump()
-  expect pump.frost() == "-clear +defrosting"
-  expect pump.chart.is_active(pump.controller, :defrosting)
-  expect pump.chart.ticks_until_timeout(pump.controller) == 180
+  var pump = Rig(tree, rows)
+  expect pump.send(:frost) == "-clear +defrosting"
+  expect pump.is_active(:defrosting)
+  expect pump.ticks_until_timeout() == 180
   expect pump.advance(0) == ["-defrosting +clear"]
   expect pump.ticks_left(:delayed) == 180
 }
 
 test "starting and restoring take no automatic step" {
-  var pump = Pump([Row { from: :delayed, on: :automatic, to: :tripped }])
-  pump.save_and_restore()
-  expect pump.chart.is_active(pump.controller, :delayed)
+  var pump = Rig(tree, rows + [Row { from: :delayed, on: :automatic, to: :tripped }])
+  pump.restore(pump.save())
+  expect pump.is_active(:delayed)
   expect pump.advance(0) == ["-delayed -compressor -clear -coil -on +tripped"]
 }
 
 test "an inner automatic transition goes first, and the outer one follows" {
-  var pump = Pump()
+  var pump = Rig(tree, rows)
   _ = pump.advance(180, [:demand])
   expect pump.advance(0, [:leak])
     == ["-running +delayed", "-delayed -compressor -clear -coil -on +tripped"]
 }
 
 test "an automatic transition doesn't make a mode always time out" {
-  var pump = Pump([Row { from: :delayed, on: :automatic, to: :tripped }])
-  pump.controller = pump.chart.restore((pump.controller.save().0, 0))
+  var pump = Rig(tree, rows + [Row { from: :delayed, on: :automatic, to: :tripped }])
+  pump.restore((pump.save().0, 0))
   expect pump.advance(0, [:demand]).first() == "-delayed +running"
 }
 
 test "a restless pump takes no automatic step, until a timeout gives it a way to rest" {
-  var pump = Pump([defrost_if_cold])
+  var pump = Rig(tree, rows + [defrost_if_cold])
   expect pump.restless_mode([:cold, :demand]) == :clear
   expect pump.restless_mode([:demand]) is none
   expect pump.advance(179, [:cold, :demand]) == []
@@ -132,8 +102,8 @@ test "a restless pump takes no automatic step, until a timeout gives it a way to
 }
 
 test "a restless pump answers events and timeouts, but its trip waits for the loop to end" {
-  var pump = Pump([defrost_if_cold])
-  expect pump.frost([:cold, :leak]) == "-clear +defrosting"
+  var pump = Rig(tree, rows + [defrost_if_cold])
+  expect pump.send(:frost, [:cold, :leak]) == "-clear +defrosting"
   expect pump.restless_mode([:cold, :leak]) == :defrosting
   expect pump.advance(600, [:cold, :leak]) == ["", "-defrosting +clear"]
   expect pump.advance(0, [:leak]) == ["-delayed -compressor -clear -coil -on +tripped"]
@@ -141,17 +111,18 @@ test "a restless pump answers events and timeouts, but its trip waits for the lo
 
 test "a loop in one part holds back the others, and the answer is the first exit of its step" {
   spin = Row { from: :coil, on: :automatic, to: :coil, when: [:holds(:cold)] }
-  var pump = Pump([spin])
+  var pump = Rig(tree, rows + [spin])
   expect pump.advance(180, [:cold, :demand]) == [""]
   expect pump.restless_mode([:cold, :demand]) == :clear
   expect pump.advance(0, [:demand]) == ["-delayed +running"]
 
-  both = Pump([spin, Row { ..spin, from: :compressor, to: :compressor }])
+  both = Rig(tree, rows + [spin, Row { ..spin, from: :compressor, to: :compressor }])
   expect both.restless_mode([:cold]) == :delayed
 }
 
 test "a mode that restarts itself once it's spent isn't restless, since that restarts its timer" {
-  var pump = Pump([Row { from: :delayed, on: :automatic, to: :delayed, when: [:spent(:delayed)] }])
+  restart = Row { from: :delayed, on: :automatic, to: :delayed, when: [:spent(:delayed)] }
+  var pump = Rig(tree, rows + [restart])
   expect pump.advance(400) == ["", "-delayed +delayed", "", "-delayed +delayed"]
   expect pump.ticks_left(:delayed) == 140
 }
@@ -164,13 +135,11 @@ test "an automatic step comes before the next timeout of the same tick, and can 
     one_of(:b, [leaf(:b1, timer: 5), leaf(:b2), leaf(:b3)]),
   ])
 
-  chart = Chart<Part, Event>.compile(parts, [
+  var rig = Rig(parts, [
     Transition<Part, Event> { from: :a1, on: :timeout, to: :a2 },
     Transition<Part, Event> { from: :b1, on: :timeout, to: :b2 },
     Transition<Part, Event> { from: :b1, on: :automatic, to: :b3, when: [:active(:a2)] },
   ])
 
-  var controller = chart.start().0, steps = List<Text>()
-  chart.advance(edit controller, 5, Conditions.of([]), step => steps.push(actions(step)))
-  expect steps == ["-a1 +a2", "-b1 +b3"]
+  expect rig.advance(5) == ["-a1 +a2", "-b1 +b3"]
 }

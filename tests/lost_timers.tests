@@ -1,6 +1,7 @@
 // Saves in which an active mode's timer is stopped. It may have been spent, or lost on the way.
 import modes { Chart, Conditions, Controller, Transition, Tree, all_of, leaf, one_of }
 import ./helpers { actions }
+import ./rig { Rig }
 
 type Mode = pump | coil | clear | defrosting | compressor | delayed | running | reversing | draining
 type Event = frost | satisfied
@@ -52,10 +53,10 @@ test "modes that have no timers are restored without any" {
 test "a timer with 0 ticks left is running, and its timeout is still delivered" {
   expect chart.ticks_left(chart.restore((91, 841)), :defrosting) == 420
 
-  var pump = chart.restore((91, 1)), steps = List<Text>()
-  expect chart.ticks_left(pump, :defrosting) == 0
-  chart.advance(edit pump, 0, Conditions.of([]), step => steps.push(actions(step)))
-  expect steps == ["-defrosting +clear"]
+  var pump = Rig(tree, rows)
+  pump.restore((91, 1))
+  expect pump.ticks_left(:defrosting) == 0
+  expect pump.advance(0) == ["-defrosting +clear"]
 }
 
 const retry = Row { from: :delayed, on: :timeout, to: :delayed }

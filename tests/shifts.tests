@@ -1,8 +1,5 @@
-import modes {
-  Chart, Conditions, Controller, ShiftError, Ticks, TimerLength, Transition, Tree, all_of, leaf,
-  one_of,
-}
-import ./helpers { actions }
+import modes { ShiftError, Ticks, TimerLength, Transition, Tree, all_of, leaf, one_of }
+import ./rig { Rig }
 
 type Mode = pump | coil | clear | defrosting | compressor | delayed | running | unused
 type Event = satisfied
@@ -24,121 +21,94 @@ const rows: List<Row> = [
   Row { from: :running, on: :event(:satisfied), to: :delayed },
 ]
 
-type Pump { chart: Chart<Mode, Event, Condition>, controller: Controller<Mode> }
-
-fn Pump.new(modes: Tree<Mode> = tree(), transitions: [Row] = rows) -> Pump {
-  chart = Chart<Mode, Event, Condition>.compile(modes, transitions)
-  Pump { controller: chart.start().0, chart }
-}
-
-fn Pump.advance(edit self, ticks: Ticks, true_ones: [Condition] = []) -> List<Text> {
-  var steps = List<Text>()
-  conditions = Conditions.of(true_ones)
-  @chart.advance(edit @controller, ticks, conditions, step => steps.push(actions(step)))
-  steps
-}
-
-fn Pump.satisfy(edit self) -> Text {
-  actions(@chart.send(edit @controller, :satisfied, Conditions.of([])))
-}
-
-fn Pump.shift(edit self, mode: Mode, ticks: Int) -> Ticks {
-  @chart.shift_timer(edit @controller, mode, ticks)
-}
-
-fn Pump.left(self, mode: Mode) -> Ticks? { @chart.ticks_left(@controller, mode) }
-
-fn Pump.sleep(self) -> Ticks? { @chart.ticks_until_timeout(@controller) }
-
 test "a defrost is put off" {
-  var pump = Pump()
+  var pump = Rig(tree(), rows)
   _ = pump.advance(2600)
-  expect pump.shift(:clear, 300) == 400 and pump.sleep() == 400
+  expect pump.shift_timer(:clear, 300) == 400 and pump.ticks_until_timeout() == 400
   expect pump.advance(399) == []
   expect pump.advance(1) == ["-clear +defrosting"]
 }
 
 test "a delay is cut short, and has its usual length the next time" {
-  var pump = Pump()
-  expect pump.shift(:delayed, -170) == 10 and pump.left(:clear) == 2700
+  var pump = Rig(tree(), rows)
+  expect pump.shift_timer(:delayed, -170) == 10 and pump.ticks_left(:clear) == 2700
   expect pump.advance(10, [:demand]) == ["", "-delayed +running"]
-  expect pump.satisfy() == "-running +delayed" and pump.left(:delayed) == 180
+  expect pump.send(:satisfied) == "-running +delayed" and pump.ticks_left(:delayed) == 180
 }
 
 test "taking off more than is left leaves 0, and the timeout comes when ticks next pass" {
-  var pump = Pump()
-  expect pump.shift(:delayed, each(-1000, Int.min_value())) == 0
-  expect pump.chart.is_active(pump.controller, :delayed) and pump.sleep() == 0
+  var pump = Rig(tree(), rows)
+  expect pump.shift_timer(:delayed, each(-1000, Int.min_value())) == 0
+  expect pump.is_active(:delayed) and pump.ticks_until_timeout() == 0
   expect pump.advance(0, [:demand]) == ["", "-delayed +running"]
 }
 
 test "a timer with 0 ticks left can be given time again, and keeps no debt" {
-  var pump = Pump()
-  expect pump.shift(:delayed, each(-180, -1000)) == 0
-  expect pump.shift(:delayed, 30) == 30
-  expect pump.shift(:delayed, 0) == 30
+  var pump = Rig(tree(), rows)
+  expect pump.shift_timer(:delayed, each(-180, -1000)) == 0
+  expect pump.shift_timer(:delayed, 30) == 30
+  expect pump.shift_timer(:delayed, 0) == 30
   expect pump.advance(29, [:demand]) == []
   expect pump.advance(1, [:demand]) == ["", "-delayed +running"]
 }
 
 test "timers that were shifted to 0 run out in the usual order" {
-  var pump = Pump()
-  _ = pump.shift(:delayed, -180)
-  _ = pump.shift(:clear, -2700)
+  var pump = Rig(tree(), rows)
+  _ = pump.shift_timer(:delayed, -180)
+  _ = pump.shift_timer(:clear, -2700)
   expect pump.advance(0, [:demand]) == ["-clear +defrosting", "", "-delayed +running"]
 }
 
 test "a mode that's inactive, isn't in the tree, has no timer or is spent can't be shifted" {
-  var pump = Pump()
+  var pump = Rig(tree(), rows)
   ticks = each(-10, 0, 10)
-  expect pump.shift(each(:defrosting, :unused, :coil), ticks) fails :not_running
-  expect pump.controller.save() == Pump().controller.save()
+  expect pump.shift_timer(each(:defrosting, :unused, :coil), ticks) fails :not_running
+  expect pump.save() == Rig(tree(), rows).save()
 
   _ = pump.advance(180)
-  expect pump.shift(:delayed, ticks) fails :not_running
-  expect pump.left(:clear) == 2520
+  expect pump.shift_timer(:delayed, ticks) fails :not_running
+  expect pump.ticks_left(:clear) == 2520
   expect pump.advance(0, [:demand]) == ["-delayed +running"]
 }
 
 test "a group's timer is shifted like any other" {
-  var pump = Pump(tree(coil_timer: 3000), rows + [Row { from: :coil, on: :timeout, to: :coil }])
-  expect pump.shift(:coil, -2900) == 100 and pump.left(:clear) == 2700
-  expect pump.advance(100) == ["-clear -coil +coil +clear"] and pump.left(:coil) == 3000
+  var pump = Rig(tree(coil_timer: 3000), rows + [Row { from: :coil, on: :timeout, to: :coil }])
+  expect pump.shift_timer(:coil, -2900) == 100 and pump.ticks_left(:clear) == 2700
+  expect pump.advance(100) == ["-clear -coil +coil +clear"] and pump.ticks_left(:coil) == 3000
 }
 
 test "a shift takes no automatic step, even one that's waiting" {
-  var pump = Pump(tree(), [Row { from: :clear, on: :automatic, to: :defrosting }])
-  expect pump.shift(:delayed, -180) == 0 and pump.left(:clear) == 2700
+  var pump = Rig(tree(), [Row { from: :clear, on: :automatic, to: :defrosting }])
+  expect pump.shift_timer(:delayed, -180) == 0 and pump.ticks_left(:clear) == 2700
   expect pump.advance(0) == ["-clear +defrosting", ""]
 }
 
 test "a timeout can be put off between two steps of its own tick" {
-  var pump = Pump(), ticks: Ticks = 180
-  _ = pump.shift(:clear, 180 - 2700)
-  step = try pump.chart.next_timeout(edit pump.controller, edit ticks, Conditions.of([]))
-  expect actions(step) == "-clear +defrosting" and pump.left(:delayed) == 0
-  expect pump.shift(:delayed, 5) == 5
+  var pump = Rig(tree(), rows), ticks: Ticks = 180
+  _ = pump.shift_timer(:clear, 180 - 2700)
+  expect pump.next_timeout(edit ticks) == "-clear +defrosting" and pump.ticks_left(:delayed) == 0
+  expect pump.shift_timer(:delayed, 5) == 5
   expect pump.advance(4) == [] and pump.advance(1) == [""]
 }
 
 test "a timer can be given up to its own length, and no more, whatever room its lane has" {
-  var pump = Pump()
+  var pump = Rig(tree(), rows)
   _ = pump.advance(2700 + 100)
-  saved = pump.controller.save()
-  expect pump.shift(:defrosting, each(101, 2200, 3596, Int.max_value())) fails :too_long
-  expect pump.controller.save() == saved
+  saved = pump.save()
+  expect pump.shift_timer(:defrosting, each(101, 2200, 3596, Int.max_value())) fails :too_long
+  expect pump.save() == saved
 
-  expect pump.shift(:defrosting, 100) == 600
-  pump.controller = pump.chart.restore(pump.controller.save())
+  expect pump.shift_timer(:defrosting, 100) == 600
+  pump.restore(pump.save())
   expect pump.advance(599) == [] and pump.advance(1) == ["-defrosting +clear"]
 }
 
 test "a timer that fills the word can be shifted from end to end" {
   longest = Int.max_value()
-  var pump = Pump(leaf(:delayed, timer: longest), [])
-  expect pump.shift(:delayed, each(1, longest)) fails :too_long
-  expect pump.shift(:delayed, Int.min_value()) == 0
-  expect pump.shift(:delayed, longest) == longest
+  var pump = Rig<Mode, Event, Condition>(leaf(:delayed, timer: longest), [])
+  expect pump.shift_timer(:delayed, each(1, longest)) fails :too_long
+  expect pump.shift_timer(:delayed, Int.min_value()) == 0
+  expect pump.shift_timer(:delayed, longest) == longest
   expect pump.advance(longest - 1) == [] and pump.advance(1) == [""]
 }
 
