@@ -49,3 +49,5 @@ pub fn Rig.restless_mode(self, true_ones: [Condition] = []) -> Mode? {
 pub fn Rig.save(self) -> (u64, u64) { @controller.save() }
 
 pub fn Rig.restore(edit self, saved: (u64, u64)) { @controller = @chart.restore(saved) }
+
+pub fn Rig.entries(self) -> Text { actions(@chart.entries(@controller)) }
