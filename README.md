@@ -20,8 +20,7 @@ const tree: Tree<Mode> = all_of(:pump, [
   one_of(:compressor, [leaf(:delayed, timer: 180), leaf(:running)]),
 ])
 
-// A mistake in the chart stops the build, which only names it if the panic shows its `text()`.
-const chart = Chart<Mode, Event, Condition>.compile(tree, [
+const rows: List<Row> = [
   Row { from: :clear, on: :event(:frost), to: :defrosting, when: [:holds(:cold)] },
   Row { from: :clear, on: :timeout, to: :defrosting, when: [:active(:running)] },
   Row { from: :clear, on: :timeout, to: :clear },
@@ -36,7 +35,10 @@ const chart = Chart<Mode, Event, Condition>.compile(tree, [
     when: [:spent(:delayed), :unless(:high_pressure)],
   },
   Row { from: :running, on: :event(:satisfied), to: :delayed },
-]) catch mistake {
+]
+
+// A mistake in the chart stops the build, which only names it if the panic shows its `text()`.
+const chart = Chart<Mode, Event, Condition>.compile(tree, rows) catch mistake {
   panic("{mistake.text()}")
 }
 

@@ -4,7 +4,7 @@ set -eu
 
 . test/readme/project.sh
 cp src/main.stet "$folder/readme"
-sed 's|^import modes|import acme/modes|' "$package/demo/main.stet" > "$folder/demo"
+as_importer demo/main.stet > "$folder/demo"
 
 status=0
 

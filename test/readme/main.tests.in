@@ -1,26 +1,16 @@
-// Tests of README.md's own code. test/importer.sh runs them beside it, in a user's project.
-import ./helpers { actions }
-
-fn steps(edit pump: Controller<Mode>, ticks: Ticks, true_ones: [Condition] = []) -> List<Text> {
-  var taken = List<Text>()
-  chart.advance(edit pump, ticks, Conditions.of(true_ones), step => taken.push(actions(step)))
-  taken
-}
-
-// What `perform` has printed, after its first `skipped` lines.
-fn switched(skipped: Size = 0) -> List<Text> {
-  Console.print.calls[skipped..].map(call => call.args.t)
-}
+// README.md's code for waking, and for making a restored compressor wait.
+import ./relays { switched }
+import ./rig { Rig }
 
 test "an event that wakes the caller leaves the compressor its whole delay" {
-  var pump = chart.start().0, sensors = Conditions<Condition>.of([])
-  _ = steps(edit pump, 200)
+  var pump = Rig(tree, rows), sensors = Conditions<Condition>.of([])
+  _ = pump.advance(200)
 
-  wake(edit pump, edit sensors, 1000, :event(:satisfied))
+  wake(edit pump.controller, edit sensors, 1000, :event(:satisfied))
   expect switched() == ["compressor off"]
-  expect chart.ticks_left(pump, :delayed) == 180 and chart.ticks_left(pump, :clear) == 1500
-  expect steps(edit pump, 179) == []
-  expect steps(edit pump, 1) == ["", "-delayed +running"]
+  expect pump.ticks_left(:delayed) == 180 and pump.ticks_left(:clear) == 1500
+  expect pump.advance(179) == []
+  expect pump.advance(1) == ["", "-delayed +running"]
 }
 
 // The ticks until something wakes the caller, which sleeps no longer than its timers allow.
@@ -65,49 +55,15 @@ test "a caller that sleeps switches what one that stays awake does, and leaves n
   }
 }
 
-const defrosting_words: (u64, u64) = (91, 1001)
-const first_entries = "+pump +coil +clear +compressor +delayed"
-
-test "a pump that's restored while defrosting gives its entries, and keeps its time" {
-  var pump = chart.start().0
-  _ = steps(edit pump, 2800)
-  expect pump.save() == defrosting_words
-
-  pump = chart.restore(defrosting_words)
-  for _ in 0..2 {
-    expect actions(chart.entries(pump)) == "+pump +coil +defrosting +compressor +running"
-  }
-
-  expect pump.save() == defrosting_words
-  expect steps(edit pump, 499) == []
-  expect steps(edit pump, 1) == ["-defrosting +clear"]
-}
-
-test "asking for the entries starts no timer, and takes no timeout or automatic step" {
-  var pump = chart.start().0
-  expect actions(chart.entries(pump)) == first_entries
-
-  _ = chart.shift_timer(edit pump, :delayed, -180)
-  expect actions(chart.entries(pump)) == first_entries and chart.ticks_left(pump, :delayed) == 0
-
-  expect steps(edit pump, 0, [:high_pressure]) == [""]
-  expect actions(chart.entries(pump)) == first_entries
-  expect steps(edit pump, 0) == ["-delayed +running"]
-}
-
 test "a restored compressor that's stopped before its entries waits out its whole delay" {
-  var pump = chart.restore(defrosting_words)
-  expect actions(chart.send(edit pump, :satisfied, Conditions.of([]))) == "-running +delayed"
-  expect steps(edit pump, 0) == ["-defrosting +clear"]
-  expect actions(chart.entries(pump)) == first_entries and chart.ticks_left(pump, :delayed) == 180
+  defrosting_words: (u64, u64) = (91, 1001)
+  var pump = Rig(tree, rows)
+  pump.restore(defrosting_words)
+  expect pump.send(:satisfied) == "-running +delayed"
+  expect pump.advance(0) == ["-defrosting +clear"]
+  expect pump.entries() == "+pump +coil +clear +compressor +delayed"
+  expect pump.ticks_left(:delayed) == 180
 
   expect restore_with_delay(defrosting_words, Conditions.of([])).save() == pump.save()
   expect switched() == []
-}
-
-test "the entries are those of the moment that they were asked for" {
-  var pump = chart.start().0
-  entries = chart.entries(pump)
-  _ = steps(edit pump, 2800)
-  expect actions(entries) == first_entries
 }

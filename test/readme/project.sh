@@ -8,3 +8,6 @@ cd "$folder/user"
 rm -f src/main.tests
 stet add "$package" acme/modes
 sed -n '/^```stet$/,/^```$/p' "$package/README.md" | grep -v '^```' > src/main.stet
+
+# Prints one of the package's own files, with the import that a user would write.
+as_importer() { sed 's|^import modes|import acme/modes|' "$package/$1"; }

@@ -1,9 +1,5 @@
 // README.md's way to leave room for a shift. Here `clear` has a timer of 420, and should last 120.
-
-// What `perform` has printed, after its first `skipped` lines.
-fn switched(skipped: Size = 0) -> List<Text> {
-  Console.print.calls[skipped..].map(call => call.args.t)
-}
+import ./relays { switched }
 
 test "the next defrost begins at tick 720, whether 800 ticks come singly or all at once" {
   var pump = chart.start().0
