@@ -246,6 +246,11 @@ pub fn holds(tree: Tree<Mode>, mode: Mode) -> Bool {
   tree.mode == mode or tree.children.any(child => holds(child, mode))
 }
 
+pub fn parent_of(tree: Tree<Mode>, mode: Mode) -> Mode? {
+  child = try tree.children.first_where(each => holds(each, mode))
+  parent_of(child, mode) else tree.mode
+}
+
 pub fn outer_first(tree: Tree<Mode>) -> List<Mode> {
   [tree.mode] + tree.children.flat_map(outer_first)
 }
