@@ -366,7 +366,7 @@ pub fn Chart.next_timeout(
     }
   }
 
-  change = try @machine.next_timeout(edit controller.state, edit ticks, conditions.word)
+  change = try @machine.next_step(edit controller.state, edit ticks, conditions.word)
   step.of(change, @numbering.modes)
 }
 

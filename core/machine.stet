@@ -286,7 +286,9 @@ pub fn Machine.has_lost_timer(self, state: State) -> Bool {
   claim result == not @has_needed_timers(state)
 
   for mode in 0..@hierarchy.nodes.size {
-    if has(state.active, mode) and @ticks_left(state, mode) is none and @needs_timer(mode) {
+    if has(state.active, mode)
+        and @ticks_left(state, mode) is none
+        and @check_always_times_out(mode) {
       return true
     }
   }
@@ -294,7 +296,8 @@ pub fn Machine.has_lost_timer(self, state: State) -> Bool {
   false
 }
 
-fn Machine.needs_timer(self, mode: Bit) -> Bool {
+// Works out at run time what the spec function `always_times_out` defines.
+fn Machine.check_always_times_out(self, mode: Bit) -> Bool {
   claim result == @always_times_out(mode)
 
   for rule in @timeouts.by_source[mode] {
@@ -324,9 +327,9 @@ pub fn Machine.ticks_until_timeout(self, state: State) -> Ticks? {
 // The lanes that are due. As a number, this falls with each timeout until time moves on.
 pub spec fn Machine.due(self, state: State) -> u64 { @timers.lanes.due(state.timers) }
 
-// Takes the automatic step that's waiting. If there's none, it spends `ticks` until a timer is due,
-// and delivers that one timeout. Returns none once they're all spent and nothing is due.
-pub inline fn Machine.next_timeout(
+// Takes the automatic step that's waiting. If there's none, it lets `ticks` pass until a timer is
+// due, and delivers that one timeout. Returns none once they've all passed and nothing is due.
+pub inline fn Machine.next_step(
   self,
   edit state: State,
   edit ticks: Ticks,
@@ -372,11 +375,11 @@ pub inline fn Machine.next_timeout(
   lanes = @timers.lanes
   if lanes.due(state.timers) == 0 {
     // Every running lane has at least a tick left, so a single tick needs no search.
-    spent = if ticks <= 1 { u64(ticks) } else { lanes.ticks_until_due(state.timers, u64(ticks)) }
-    state.timers = lanes.count_down(state.timers, spent)
-    proof counting_down(@timers, old state.timers, state.active, state.timers, spent)
+    passed = if ticks <= 1 { u64(ticks) } else { lanes.ticks_until_due(state.timers, u64(ticks)) }
+    state.timers = lanes.count_down(state.timers, passed)
+    proof counting_down(@timers, old state.timers, state.active, state.timers, passed)
     proof counts_are_unseen(self, old state, state, conditions)
-    ticks -= Int(spent)
+    ticks -= Int(passed)
     if lanes.due(state.timers) == 0 { return none }
   }
 
