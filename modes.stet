@@ -10,7 +10,7 @@ import ./core/conditions as condition_set
 import ./core/description
 import ./core/enum
 import ./core/hierarchy
-import ./core/machine { Change, Guards, Machine, State }
+import ./core/machine { Change, Guards, Machine, State, promised_step_limit }
 import ./core/numbering { Numbering, number }
 import ./core/step
 import ./core/timers { Timers, active_modes_are_apart }
@@ -93,7 +93,7 @@ pub spec fn Chart.steps_to_rest(
   controller: Controller<Mode>,
   conditions: Conditions<Condition>,
 ) -> Int {
-  @machine.steps_to_rest(64, controller.state, conditions.word)
+  @machine.steps_to_rest(promised_step_limit, controller.state, conditions.word)
 }
 
 // The tree that was compiled, and then each of the trees inside it.
@@ -382,7 +382,7 @@ pub fn Chart.restless_mode(
   claim never allocates
   claim (result is not none) == @machine.is_restless(controller.state, conditions.word)
   claim if result is some(mode) {
-    @machine.step_after(64, controller.state, conditions.word) is some(change)
+    @machine.step_after(promised_step_limit, controller.state, conditions.word) is some(change)
       and change.exits != 0
       and identical(@numbering.modes.get(bits.highest(change.exits)), some(mode))
   }

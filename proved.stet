@@ -1,4 +1,5 @@
 // Laws that take several calls to state. Nothing imports this file, which is here for its proofs.
+import ./core/machine { promised_step_limit }
 import ./core/step as steps { change_of, is_readable }
 import ./modes { Action, Chart, Conditions, Controller, Enum, Step, Ticks }
 
@@ -229,14 +230,14 @@ pub fn count_steps_in_no_time(
 ) -> Int {
   proved require chart.is_valid(controller), chart.has_no_timeout_due(controller)
   claim terminates
-  claim result <= 64
+  claim result <= promised_step_limit
   claim if chart.restless_mode(old controller, conditions) is not none { result == 0 }
 
   var steps = 0, ticks: Ticks = 0
   while chart.next_timeout(edit controller, edit ticks, conditions) is not none {
     decreases chart.steps_to_rest(controller, conditions)
     invariant ticks == 0 and chart.is_valid(controller) and chart.has_no_timeout_due(controller)
-    invariant steps + chart.steps_to_rest(controller, conditions) <= 64
+    invariant steps + chart.steps_to_rest(controller, conditions) <= promised_step_limit
     invariant if chart.restless_mode(old controller, conditions) is not none {
       steps == 0 and identical(controller, old controller)
     }

@@ -210,10 +210,14 @@ pub spec fn Machine.step_after(self, earlier: Int, state: State, conditions: u64
   if earlier <= 0 { move.change } else { @step_after(earlier - 1, move.state, conditions) }
 }
 
+// The most automatic steps that README.md allows in a row. Only claims use this, and only code uses
+// `max_automatic_steps`, so the proofs fail if either changes alone.
+pub const promised_step_limit = 64
+
 pub spec fn Machine.is_restless(self, state: State, conditions: u64) -> Bool {
   opaque
 
-  @step_after(64, state, conditions) is not none
+  @step_after(promised_step_limit, state, conditions) is not none
 }
 
 pub spec fn Machine.has_waiting_step(self, state: State, conditions: u64) -> Bool {

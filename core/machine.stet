@@ -11,6 +11,7 @@ import ./timers {
 }
 
 // A machine that would take more automatic steps than this in a row is restless, and takes none.
+// The claims hold this to `promised_step_limit`.
 const max_automatic_steps = 64
 
 pub data State { active: u64, timers: u64 }
@@ -340,7 +341,8 @@ pub inline fn Machine.next_step(
     or ticks < old ticks
     or @due(state) < @due(old state)
     or (@due(state) == @due(old state)
-      and @steps_to_rest(64, state, conditions) < @steps_to_rest(64, old state, conditions))
+      and @steps_to_rest(promised_step_limit, state, conditions)
+        < @steps_to_rest(promised_step_limit, old state, conditions))
   claim if result is some(change) { change.is_below(@hierarchy.nodes.size) }
   claim if @is_valid(old state) { @is_valid(state) }
   claim if @is_valid(old state) and @has_needed_timers(old state) { @has_needed_timers(state) }
@@ -356,7 +358,8 @@ pub inline fn Machine.next_step(
     result is some(change)
       and ticks == old ticks
       and @is_automatic_step(old state, conditions, change, state)
-      and @steps_to_rest(64, state, conditions) < @steps_to_rest(64, old state, conditions)
+      and @steps_to_rest(promised_step_limit, state, conditions)
+        < @steps_to_rest(promised_step_limit, old state, conditions)
   }
 
   claim if @is_valid(old state) and not was_waiting and result is some(change) {
@@ -398,7 +401,8 @@ fn Machine.waiting_step(self, state: State, conditions: u64) -> Move? {
   claim if @is_valid(state) { (result is not none) == @has_waiting_step(state, conditions) }
   claim if result is some(move) {
     @automatic_step(state, conditions) == move
-      and @steps_to_rest(64, move.state, conditions) < @steps_to_rest(64, state, conditions)
+      and @steps_to_rest(promised_step_limit, move.state, conditions)
+        < @steps_to_rest(promised_step_limit, state, conditions)
   }
 
   move = try @automatic_step(state, conditions)
@@ -410,7 +414,7 @@ fn Machine.waiting_step(self, state: State, conditions: u64) -> Move? {
 pub fn Machine.restless_mode(self, state: State, conditions: u64) -> Bit? {
   claim (result is not none) == @is_restless(state, conditions)
   claim if result is some(mode) {
-    @step_after(64, state, conditions) is some(change)
+    @step_after(promised_step_limit, state, conditions) is some(change)
       and change.exits != 0
       and mode == highest(change.exits)
   }
@@ -419,7 +423,8 @@ pub fn Machine.restless_mode(self, state: State, conditions: u64) -> Bit? {
 
   var ahead = state
   for taken in 0..max_automatic_steps {
-    invariant @step_after(64 - taken, ahead, conditions) == @step_after(64, state, conditions)
+    invariant @step_after(promised_step_limit - taken, ahead, conditions)
+      == @step_after(promised_step_limit, state, conditions)
 
     ahead = (try @automatic_step(ahead, conditions)).state
   }

@@ -14,11 +14,12 @@ pub spec fn Machine.steps_to_rest(self, limit: Int, state: State, conditions: u6
 proof fn nearer_to_rest(machine: Machine, state: State, conditions: u64) {
   claim if not machine.is_restless(state, conditions)
       and machine.automatic_step(state, conditions) is some(move) {
-    machine.steps_to_rest(64, move.state, conditions) < machine.steps_to_rest(64, state, conditions)
+    machine.steps_to_rest(promised_step_limit, move.state, conditions)
+      < machine.steps_to_rest(promised_step_limit, state, conditions)
   }
 
   if machine.automatic_step(state, conditions) is some(move) {
-    limit_is_unreached(machine, 63, move.state, conditions)
+    limit_is_unreached(machine, promised_step_limit - 1, move.state, conditions)
   }
 }
 
@@ -65,7 +66,7 @@ proof fn enabled_leaves_something(
   spec offer = machine.automatic_offer(state, conditions)
 
   require machine.is_valid(state), offer.is_answered_by(change), offer.choice(source) is not none
-  decreases 64 - source
+  decreases bits.word_size - source
 
   claim change.exits != 0
 
@@ -98,7 +99,7 @@ proof fn counts_are_unseen(machine: Machine, one: State, other: State, condition
   claim machine.has_waiting_step(one, conditions) == machine.has_waiting_step(other, conditions)
 
   alike_choices(machine, one, other, conditions)
-  alike_runs(machine, 64, one, other, conditions)
+  alike_runs(machine, promised_step_limit, one, other, conditions)
 }
 
 proof fn alike_choices(machine: Machine, one: State, other: State, conditions: u64) {
