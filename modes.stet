@@ -9,6 +9,7 @@ import ./core/bits { Bit, bit, word_size }
 import ./core/conditions as condition_set
 import ./core/description
 import ./core/enum
+import ./core/errors
 import ./core/hierarchy
 import ./core/machine { Change, Guards, Machine, State, promised_step_limit }
 import ./core/numbering { Numbering, number }
@@ -28,8 +29,9 @@ pub type Transition<Mode: Enum, Event: Enum, Condition: Enum = Nothing> =
 pub type Trigger<Event: Enum> = description.Trigger<Event>
 pub type Guard<Mode: Enum, Condition: Enum = Nothing> = description.Guard<Mode, Condition>
 pub type Conditions<Condition: Enum> = condition_set.Conditions<Condition>
-pub type ChartError<Mode: Enum> = description.ChartError<Mode>
-pub type ShiftError = machine.ShiftError
+pub type ChartError<Mode: Enum> = errors.ChartError<Mode>
+pub type ShiftError = errors.ShiftError
+pub type RestoreError = errors.RestoreError
 pub type Step<Mode: Enum> = step.Step<Mode>
 pub type Action<Mode: Enum> = step.Action<Mode>
 
@@ -457,17 +459,6 @@ pub fn Chart.shift_timer(self, edit controller: Controller<Mode>, mode: Mode, ti
 
 // The whole controller: the word of its modes, and the word of its timers.
 pub fn Controller.save(self) -> (u64, u64) { (@state.active, @state.timers) }
-
-pub type RestoreError = impossible_modes | impossible_timers
-
-RestoreError is Shown {
-  fn text(self) -> Text {
-    match self {
-      :impossible_modes => "the saved modes don't fit this chart"
-      :impossible_timers => "the saved timers don't fit the saved modes"
-    }
-  }
-}
 
 // Brings back a saved controller, with no actions. The chart needs the same tree and timer lengths
 // as when it was saved. Its transitions may differ, and it's by those that the words are judged: an

@@ -1,5 +1,4 @@
-// What a caller writes to describe a controller, and what can be wrong with it.
-import ./bits { word_size }
+// What a caller writes to describe a controller.
 import ./enum { Enum }
 import ./hierarchy { Kind, TimerLength }
 
@@ -30,29 +29,4 @@ pub data Transition<Mode: Enum, Event: Enum, Condition: Enum> {
   on: Trigger<Event>,
   to: Mode,
   when: List<Guard<Mode, Condition>> = [],
-}
-
-pub type ChartError<Mode: Enum> =
-  | too_many_modes
-  | too_many_conditions
-  | timers_too_wide(bits: Int)
-  | repeated_mode(Mode)
-  | no_alternatives(Mode)
-  | unknown_mode(Mode)
-  | no_timer(Mode)
-  | crosses_parts(Mode, Mode)
-
-ChartError<Mode: Enum + Shown> is Shown {
-  fn text(self) -> Text {
-    match self {
-      :too_many_modes => "a chart has room for {word_size} modes, counting its groups"
-      :too_many_conditions => "a chart has room for {word_size} conditions"
-      :timers_too_wide(bits) => "the timers need {bits} bits, and there are {word_size}"
-      :repeated_mode(mode) => "{mode} is in the tree twice"
-      :no_alternatives(mode) => "{mode} is a group of alternatives, but has none"
-      :unknown_mode(mode) => "a transition names {mode}, which isn't in the tree"
-      :no_timer(mode) => "{mode} has a transition on timeout or is named as spent, but has no timer"
-      :crosses_parts(from, to) => "{from} can't lead to {to}, which is in a part parallel to it"
-    }
-  }
 }

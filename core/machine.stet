@@ -2,6 +2,7 @@
 part behavior, proofs/automatic, proofs/machine
 
 import ./bits { Bit, bit, has, highest, overlap }
+import ./errors { ShiftError }
 import ./hierarchy { Hierarchy, Ticks, replacing_obeys, root }
 import ./lanes as lane_word { has_counted, no_more_are_due }
 import ./timers {
@@ -233,17 +234,6 @@ pub fn Machine.ticks_left(self, state: State, mode: Bit) -> Ticks? {
   }
 
   if has(state.active, mode) { @timers.ticks_left(state.timers, mode) } else { none }
-}
-
-pub type ShiftError = not_running | too_long
-
-ShiftError is Shown {
-  fn text(self) -> Text {
-    match self {
-      :not_running => "the mode has no running timer to shift"
-      :too_long => "the shift would leave the timer with more than its length"
-    }
-  }
 }
 
 // Adds `ticks` to a running timer, and returns what it then has left.

@@ -1,8 +1,9 @@
 // Translates between a caller's modes and the bits that stand for them.
 import xxh
 import ./bits { Bit }
-import ./description { ChartError, Tree }
+import ./description { Tree }
 import ./enum { Enum }
+import ./errors { ChartError }
 import ./hierarchy { Hierarchy, root }
 
 pub type Numbering<Mode: Enum> {
