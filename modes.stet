@@ -14,7 +14,7 @@ import ./core/hierarchy
 import ./core/machine { Change, Guards, Machine, State, promised_step_limit }
 import ./core/numbering { Numbering, number }
 import ./core/step
-import ./core/timers { Timers, active_modes_are_apart }
+import ./core/timers { Timers }
 
 pub type Kind = hierarchy.Kind
 pub type Ticks = hierarchy.Ticks
@@ -474,12 +474,7 @@ pub fn Chart.restore(self, saved: (u64, u64)) -> Controller<Mode> fails RestoreE
   claim succeeds == (@machine.is_valid(words) and @machine.has_needed_timers(words))
   claim (fails :impossible_modes) == not @machine.hierarchy.is_obeyed_by(saved.0)
 
-  (active, timers) = saved
-  if not @machine.hierarchy.is_configuration(active) { fail :impossible_modes }
-  proof active_modes_are_apart(@machine.timers, @machine.hierarchy, active, active)
-  if not @machine.timers.allow(timers, active) { fail :impossible_timers }
-
-  state = State { active, timers }
-  if @machine.has_lost_timer(state) { fail :impossible_timers }
+  state = State { active: saved.0, timers: saved.1 }
+  @machine.check_save(state)
   Controller { state, fingerprint: @fingerprint }
 }

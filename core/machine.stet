@@ -2,7 +2,7 @@
 part behavior, proofs/automatic, proofs/machine
 
 import ./bits { Bit, bit, has, highest, overlap }
-import ./errors { ShiftError }
+import ./errors { RestoreError, ShiftError }
 import ./hierarchy { Hierarchy, Ticks, replacing_obeys, root }
 import ./lanes as lane_word { has_counted, no_more_are_due }
 import ./timers {
@@ -272,8 +272,20 @@ pub fn Machine.shift_timer(self, edit state: State, mode: Bit, ticks: Int) -> Ti
   left
 }
 
+// Refuses a state from outside if it breaks the tree's rules, or has lost a timer.
+pub fn Machine.check_save(self, state: State) fails RestoreError {
+  claim never panics
+  claim succeeds == (@is_valid(state) and @has_needed_timers(state))
+  claim (fails :impossible_modes) == not @hierarchy.is_obeyed_by(state.active)
+
+  if not @hierarchy.is_configuration(state.active) { fail :impossible_modes }
+  proof active_modes_are_apart(@timers, @hierarchy, state.active, state.active)
+  if not @timers.allow(state.timers, state.active) { fail :impossible_timers }
+  if @has_lost_timer(state) { fail :impossible_timers }
+}
+
 // Whether a state from outside has a stopped timer that these rules would never have left stopped.
-pub fn Machine.has_lost_timer(self, state: State) -> Bool {
+fn Machine.has_lost_timer(self, state: State) -> Bool {
   claim result == not @has_needed_timers(state)
 
   for mode in 0..@hierarchy.nodes.size {
