@@ -9,9 +9,8 @@ import ./errors { RestoreError, ShiftError }
 import ./hierarchy { Hierarchy, Ticks, replacing_obeys, root }
 import ./lanes as lane_word { has_counted, no_more_are_due }
 import ./timers {
-  Timers, TooWide, active_modes_are_apart, counting_down, due_lane_has_a_mode, fewer_are_due,
-  nothing_starts_due, region_is_isolated, replacing_timers, running_lanes_are_owned, shifting,
-  stopping,
+  Timers, TooWide, active_modes_are_apart, changing_one_timer, counting_down, due_lane_has_a_mode,
+  fewer_are_due, nothing_starts_due, region_is_isolated, replacing_timers, running_lanes_are_owned,
 }
 
 pub data State { active: u64, timers: u64 }

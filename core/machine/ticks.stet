@@ -49,7 +49,7 @@ pub fn Machine.shift_timer(self, edit state: State, mode: Bit, ticks: Int) -> Ti
   state.timers = @timers.with_ticks(state.timers, mode, u64(left))
   proof if @is_valid(old state) {
     active_modes_are_apart(@timers, @hierarchy, state.active, state.active)
-    shifting(@timers, old state.timers, state.active, mode, state.timers)
+    changing_one_timer(@timers, old state.timers, state.active, mode, state.timers)
   }
 
   left
@@ -137,7 +137,7 @@ fn Machine.deliver_timeout(self, edit state: State, conditions: u64) -> Change {
   state.timers = @timers.stopped(state.timers, mode)
   prove if @is_valid(old state) { @is_valid(state) and @is_stop(old state, mode, state) } by {
     active_modes_are_apart(@timers, @hierarchy, state.active, state.active)
-    stopping(@timers, old state.timers, state.active, mode, state.timers)
+    changing_one_timer(@timers, old state.timers, state.active, mode, state.timers)
   }
 
   spec stopped = state.timers

@@ -250,31 +250,15 @@ pub proof fn running_lanes_are_owned(timers: Timers, word: u64, active: u64) {
   }
 }
 
-pub proof fn stopping(timers: Timers, word: u64, active: u64, mode: Bit, after: u64) {
+// Stopping one timer, or giving it up to its length, leaves the others untouched.
+pub proof fn changing_one_timer(timers: Timers, word: u64, active: u64, mode: Bit, after: u64) {
   require timers.are_possible(word, active), timers.are_apart(active), has_bit(active, mode)
-  require every at in 0..64 {
-    has_bit(after, at) == (has_bit(word, at) and not timers.covers(mode, at))
+  require if timers.ticks(after, mode) is some(left) {
+    left <= (timers.length(mode) else 0)
+  } else {
+    every at in 0..64 { not (timers.covers(mode, at) and has_bit(after, at)) }
   }
 
-  claim timers.are_possible(after, active) and timers.ticks(after, mode) is none
-  claim every other in 0..64 {
-    if other != mode and has_bit(active, other) {
-      timers.ticks(after, other) == timers.ticks(word, other)
-    }
-  }
-
-  prove every other in 0..64 {
-    if other != mode and has_bit(active, other) {
-      timers.ticks(after, other) == timers.ticks(word, other)
-    }
-  } by {
-    same_lane_bits(timers, other, after, word)
-  }
-}
-
-pub proof fn shifting(timers: Timers, word: u64, active: u64, mode: Bit, after: u64) {
-  require timers.are_possible(word, active), timers.are_apart(active), has_bit(active, mode)
-  require timers.ticks(after, mode) is some(left) and left <= (timers.length(mode) else 0)
   require every at in 0..64 {
     timers.covers(mode, at) or has_bit(after, at) == has_bit(word, at)
   }
