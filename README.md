@@ -245,25 +245,26 @@ Each automatic step first looks ahead to where the controller would rest, so a r
 
 ## What's proved, and what's tested
 ### Proved
-These hold for every chart that compiles, with a controller that it started or restored, and for automatic steps as for others. They're proved for the types in proved.stet, which allow any tree of up to 64 modes, 100 events and 64 conditions. core/behavior.stet and core/compiled.stet define the claims' terms.
+These hold for every chart that compiles, with a controller that it started or restored, and for automatic steps as for others. They're proved for the types in proved.stet, which allow any tree of up to 64 modes, 100 events and 64 conditions. Each line ends with the functions whose claims back it, which are the package's own calls or the laws in proved.stet. core/behavior.stet and core/compiled.stet define the claims' terms.
 
 The rules about steps are proved for `send` and `next_timeout`. That `advance` hands you the same steps is only tested.
-- **Each active group of alternatives has exactly one active mode.** An active parallel group has all of its parts active, and nothing is active inside a mode that isn't.
-- **An inner transition takes precedence over an outer one.** A mode takes its first enabled transition, unless a mode inside it has one too, or it clashes with another that's taken. The step does nothing else.
-- **Exits come before entries.** A mode is left before the group around it, and entered after it. No mode changes without an action.
-- **Leaving a mode cancels its timer, and no other.** Entering one starts its timer in full. A transition leaves every other timer as it was, even one with 0 ticks left.
-- **A waiting automatic step comes first, and takes no time.** `next_timeout` takes one just when the controller is neither at rest nor restless.
-- **Otherwise `next_timeout` delivers each timeout on time.** It counts all the running timers down together, and stops at the first that runs out. In a tie, a mode goes before the groups around it. `ticks_until_timeout` gives the least time that any timer has left.
-- **`advance` leaves no timeout waiting, and the controller at rest or restless.** So does `next_timeout`, when it returns none. If no automatic step is waiting and no timer runs out, all of the ticks come off every timer.
-- **At most 64 automatic steps come in a row,** with no event, timeout, shift or change of conditions between them. A restless controller takes none. `restless_mode` answers just when there would be a 65th, with the first mode that it would leave. Those 64 steps can still switch a relay on and off many times.
-- **A shift changes one timer by what was asked, down to 0, and answers with what's left.** It changes no mode and no other timer. It's refused just when the timer isn't running or would have more than its length, and then changes nothing.
-- **A shifted timer runs out just when the answer said,** whatever events and batches of ticks follow, unless it's shifted again or its mode is left.
-- **A chart has the transitions that you wrote, and no others.** Each mode's are in your order, with your guards. They decide which modes always time out, just as "Saving and restoring" says.
-- **A transition enters its target, and leaves only what it should.** It leaves the target if that was active. In each group of alternatives around the target, it also leaves the active alternative, unless that holds both `from` and `to`. Which alternative a group starts in, when the transition doesn't say, is only tested.
-- **`restore` accepts exactly the words that fit the chart.** The modes have to follow the first rule above. Only active modes may have timers, none with more than its length, and each active mode that always times out has to have its timer running. So it accepts words in which any other mode has lost its timer, and words that the transitions could never lead to.
-- **A chart takes back every save of a controller that it alone has run,** even one made after a shift, or between two timeouts of a tick. The controller comes back as it was.
-- **`entries` enters each active mode once, and no other.** It has no exits, and enters a mode after the group around it. It can't change the controller, and never allocates.
-- **A running controller never panics, loops forever or allocates,** whatever events, shifts, saved words and ticks (0 or more) it's given. That includes `advance` and looping over the actions, but not what your own closure does. Your program's proofs can't build on this: `must not panic` rejects calls such as `send`, so use `must only panic explicitly`.
+- **Each active group of alternatives has exactly one active mode.** An active parallel group has all of its parts active, and nothing is active inside a mode that isn't. (`active_modes_obey_the_tree`)
+- **An inner transition takes precedence over an outer one.** A mode takes its first enabled transition, unless a mode inside it has one too, or it clashes with another that's taken. The step does nothing else. (`send`, `next_timeout`)
+- **Exits come before entries.** A mode is left before the group around it, and entered after it. No mode changes without an action. (`exits_come_first`, `Step.next`, `send`)
+- **Leaving a mode cancels its timer, and no other.** Entering one starts its timer in full. A transition leaves every other timer as it was, even one with 0 ticks left. (`send`, `no_event_shortens_a_wait`)
+- **A waiting automatic step comes first, and takes no time.** `next_timeout` takes one just when the controller is neither at rest nor restless. (`next_timeout`, `only_ticks_shorten_a_wait`)
+- **Otherwise `next_timeout` delivers each timeout on time.** It counts all the running timers down together, and stops at the first that runs out. In a tie, a mode goes before the groups around it. `ticks_until_timeout` gives the least time that any timer has left. (`next_timeout`, `ticks_until_timeout`)
+- **`advance` leaves no timeout waiting, and the controller at rest or restless.** So does `next_timeout`, when it returns none. If no automatic step is waiting and no timer runs out, all of the ticks come off every timer. (`advance`, `next_timeout`)
+- **At most 64 automatic steps come in a row,** with no event, timeout, shift or change of conditions between them. A restless controller takes none. `restless_mode` answers just when there would be a 65th, with the first mode that it would leave. Those 64 steps can still switch a relay on and off many times. (`count_steps_in_no_time`, `restless_mode`)
+- **A shift changes one timer by what was asked, down to 0, and answers with what's left.** It changes no mode and no other timer. It's refused just when the timer isn't running or would have more than its length, and then changes nothing. (`shift_timer`, `a_shift_disturbs_nothing_else`)
+- **A shifted timer runs out just when the answer said,** whatever events and batches of ticks follow, unless it's shifted again or its mode is left. (`wait_out_a_shift`)
+- **`Conditions` holds the conditions that you made true, and no others.** (`list_conditions`, `set_condition`)
+- **A chart has the transitions that you wrote, and no others.** Each mode's are in your order, with your guards. They decide which modes always time out, just as "Saving and restoring" says. (`compile`)
+- **A transition enters its target, and leaves only what it should.** It leaves the target if that was active. In each group of alternatives around the target, it also leaves the active alternative, unless that holds both `from` and `to`. Which alternative a group starts in, when the transition doesn't say, is only tested. (`compile`)
+- **`restore` accepts exactly the words that fit the chart.** The modes have to follow the first rule above. Only active modes may have timers, none with more than its length, and each active mode that always times out has to have its timer running. So it accepts words in which any other mode has lost its timer, and words that the transitions could never lead to. (`restore`)
+- **A chart takes back every save of a controller that it alone has run,** even one made after a shift, or between two timeouts of a tick. The controller comes back as it was. (`restoring_undoes_saving`, `run_a_large_chart`)
+- **`entries` enters each active mode once, and no other.** It has no exits, and enters a mode after the group around it. It can't change the controller, and never allocates. (`entries`, `count_entries_and_exits`)
+- **A running controller never panics, loops forever or allocates,** whatever events, shifts, saved words and ticks (0 or more) it's given. That includes `advance` and looping over the actions, but not what your own closure does. Your program's proofs can't build on this: `must not panic` rejects calls such as `send`, so use `must only panic explicitly`. (`run_a_large_chart`, `run_a_chart_of_variants`, `send_advance_and_read`)
 
 ### Checked at run time
 - Each call that takes a controller checks that it came from a chart with the same tree, and panics if not. That compares 64-bit hashes, so it catches a mistake, but not two trees that were made to collide.
