@@ -1,9 +1,73 @@
 # modes
 
-A Stet package for nested and parallel state machines. A controller's state is two integers: one has a bit for each active mode, and the other has its timers, counting down side by side. Transitions are compiled to test, clear and set masks, and each event returns its exit and entry actions in order, without allocating.
+This Stet package is for people who program controllers for equipment. A heat pump, for example, can be heating, defrosting and waiting out a compressor delay, all at once. You describe those modes, their timers and the transitions between them. The package then keeps track of which modes are active, and tells you what to switch off and on, in order.
 
-## Using it
-Add the package with `stet add PATH/TO/THIS/FOLDER acme/modes`, under any scope that you like. Modes, events and conditions are your own variants.
+It suits small devices, since a running controller never allocates memory, and can be saved as two integers.
+
+The main rules about steps, timers and saves are proved for every chart. Some others, such as the order among parallel parts, are only tested. [The last section](#whats-proved-and-whats-tested) lists both.
+
+## A first example
+This compressor has to rest for 180 seconds before each start. Make a project, and add the package to it. You can use any scope in place of `acme`.
+
+```sh
+stet new compressor tool empty
+cd compressor
+stet add PATH/TO/THIS/FOLDER acme/modes
+```
+
+Put this in src/main.stet:
+
+```stet
+import acme/modes { Chart, Conditions, Step, Transition, Tree, leaf, one_of }
+
+type Mode = compressor | delayed | running
+type Event = satisfied
+type Row = Transition<Mode, Event>
+
+const tree: Tree<Mode> = one_of(:compressor, [leaf(:delayed, timer: 180), leaf(:running)])
+
+// A mistake in the chart stops the build, which only names it if the panic shows its `text()`.
+const chart = Chart<Mode, Event>.compile(tree, [
+  Row { from: :delayed, on: :timeout, to: :running },
+  Row { from: :running, on: :event(:satisfied), to: :delayed },
+]) catch mistake {
+  panic("{mistake.text()}")
+}
+
+// A real program would switch its relays here.
+fn perform(step: Step<Mode>) { Console.print("{step.list()}") }
+
+fn main() {
+  var (controller, first_step) = chart.start()
+  perform(first_step)
+
+  Console.print("180 seconds pass")
+  chart.advance(edit controller, 180, Conditions.of([]), perform)
+
+  Console.print("the room is warm")
+  perform(chart.send(edit controller, :satisfied, Conditions.of([])))
+}
+```
+
+Run it with `stet run`, and it prints:
+
+```text
+[enter(compressor), enter(delayed)]
+180 seconds pass
+[exit(delayed), enter(running)]
+the room is warm
+[exit(running), enter(delayed)]
+```
+
+The modes and events are your own variants. The *tree* says how the modes nest, and each row is a *transition* between them. Together they compile to a *chart*, which never changes. A *controller* is one running copy of that chart, with its own active modes and timers.
+
+The package reads no clock. You call `advance` to say how many *ticks* have passed, which are seconds here, and `send` to deliver an event. You get back *steps*, whose *actions* are the exits and entries for you to perform. Before you connect a real clock, read [Sleeping and waking](#sleeping-and-waking), since the order of those calls matters.
+
+## A whole heat pump
+The rest of the code on this page makes up a second program. Its chart uses three more things:
+- The *parallel parts* of an `all_of` are active together, as the coil and the compressor are here.
+- A transition's *guards*, which are listed in `when`, have to pass before it's taken. They can test other modes, and *conditions* that you supply, such as what your sensors read.
+- An *automatic* transition needs no event or timeout, and only waits for its guards.
 
 ```stet
 import acme/modes {
@@ -53,7 +117,32 @@ fn perform(step: Step<Mode>) {
     }
   }
 }
+```
 
+## The calls
+| Call | What it does |
+|-|-|
+| `leaf`, `one_of`, `all_of` | Describe a mode, a group of alternatives that starts in its first, and a group of parallel parts. Each may have a `timer`. |
+| `Chart.compile(tree, transitions)` | Compiles a description, or fails with a `ChartError`. Controllers can share a chart. |
+| `chart.start()` | Returns a controller, and the step that enters its first modes. |
+| `chart.can_run(controller)` | Says whether the controller came from a chart with this tree and these timer lengths. The calls below panic on one that didn't. |
+| `chart.send(…)` | Delivers an event, and returns its step. |
+| `chart.advance(…)` | Lets ticks pass, and hands you each automatic step and each timeout's step. You choose how long a tick is. |
+| `chart.next_timeout(…)` | The same, a step at a time, for actions that may fail, send events or shift timers. |
+| `chart.shift_timer(…)` | Gives a running timer more ticks or fewer, and returns what it then has left, or fails with a `ShiftError`. |
+| `chart.restless_mode(…)` | Returns a mode if the controller is *restless*, which means that more than 64 automatic steps would follow in a row under these conditions. Use it to raise an alarm. It changes nothing. |
+| `chart.is_active`, `ticks_left`, `ticks_until_timeout` | Read a controller. The last says how long you may sleep, and only counts timers. |
+| `controller.save()`, `chart.restore(saved)` | Turn a controller into two *words*, each a u64, and back. Words that break the tree's rules, or have lost a timer, are refused. |
+| `chart.entries(controller)` | Returns a step that enters each active mode, to switch your equipment on after restoring. It changes nothing. |
+
+## Sleeping and waking
+You may sleep for as long as `ticks_until_timeout` says. Whatever wakes you, there's one rule:
+
+1. **Let the elapsed ticks pass, under the old conditions.**
+2. **Give the event, the shift or the new conditions.**
+3. **Let 0 ticks pass.**
+
+```stet
 // What woke the caller.
 type Cause = time | event(Event) | shift(Mode, Int) | sensor(Condition, Bool)
 
@@ -74,59 +163,7 @@ fn wake(
 
   chart.advance(edit pump, 0, sensors, perform)
 }
-
-fn main() {
-  var sensors = Conditions<Condition>.of([:cold, :high_pressure])
-  var (pump, first_step) = chart.start()
-  perform(first_step)
-  chart.advance(edit pump, 0, sensors, perform)
-
-  wake(edit pump, edit sensors, 180, :time)  // The delay ends, but nothing starts.
-  Console.print("pressure falls")
-  wake(edit pump, edit sensors, 20, :sensor(:high_pressure, false))  // compressor on
-
-  // An event ends a sleep of 1000 seconds. None of them come off the delay that it starts.
-  wake(edit pump, edit sensors, 1000, :event(:satisfied))  // compressor off
-  Console.print("restart in {chart.ticks_left(pump, :delayed) else 0} s")  // restart in 180 s
-  wake(edit pump, edit sensors, 180, :time)  // compressor on
-
-  // A defrost is 100 seconds away, and someone is in the shower. Put it off for five minutes.
-  wake(edit pump, edit sensors, 1220, :shift(:clear, 300))
-  Console.print("defrost in {chart.ticks_left(pump, :clear) else 0} s")  // defrost in 400 s
-  wake(edit pump, edit sensors, 400, :time)  // valve reversed
-
-  // A power cut drops the relays, and restoring doesn't switch them.
-  Console.print("power cut")
-  pump = chart.restore(pump.save())
-  perform(chart.entries(pump))  // valve reversed, compressor on
-  chart.advance(edit pump, 0, sensors, perform)
-
-  wake(edit pump, edit sensors, 60, :event(:satisfied))  // compressor off, valve back
-}
 ```
-demo/main.stet is a fuller heat pump: `stet build demo/main.stet -o tmp/demo && tmp/demo`.
-
-| Call | What it does |
-|-|-|
-| `leaf`, `one_of`, `all_of` | Describe a mode, a group of alternatives that starts in its first, and a group of parallel parts. Each may have a `timer`. |
-| `Chart.compile(tree, transitions)` | Compiles a description, or fails with a `ChartError`. Controllers can share a chart. |
-| `chart.start()` | Returns a controller, and the step that enters its first modes. |
-| `chart.can_run(controller)` | Says whether the controller came from a chart with this tree and these timer lengths. The calls below panic on one that didn't. |
-| `chart.send(…)` | Delivers an event, and returns its step. |
-| `chart.advance(…)` | Lets ticks pass, and hands you each automatic step and each timeout's step. You choose how long a tick is. |
-| `chart.next_timeout(…)` | The same, a step at a time, for actions that may fail, send events or shift timers. |
-| `chart.shift_timer(…)` | Gives a running timer more ticks or fewer, and returns what it then has left, or fails with a `ShiftError`. |
-| `chart.restless_mode(…)` | Returns a mode if the controller is restless under these conditions, so that you can raise an alarm. It changes nothing. |
-| `chart.is_active`, `ticks_left`, `ticks_until_timeout` | Read a controller. The last says how long you may sleep, and only counts timers. |
-| `controller.save()`, `chart.restore(saved)` | Turn a controller into two u64s and back. Words that break the tree's rules, or have lost a timer, are refused. |
-| `chart.entries(controller)` | Returns a step that enters each active mode, to switch your equipment on after restoring. It changes nothing. |
-
-## Sleeping and waking
-You may sleep for as long as `ticks_until_timeout` says. Whatever wakes you, there's one rule, which `wake` follows above:
-
-1. **Let the elapsed ticks pass, under the old conditions.**
-2. **Give the event, the shift or the new conditions.**
-3. **Let 0 ticks pass.**
 
 Two warnings:
 - **In any other order, a delay can be lost.** Ticks that you report after an event or a shift come off the timer that it started or shifted. Conditions apply from the start of the ticks that they're given with.
@@ -223,12 +260,66 @@ fn restore_with_delay(saved: (u64, u64), sensors: Conditions<Condition>) -> Cont
 }
 ```
 
+## Running the heat pump
+This `main` takes the pump through a delay, a shift and a power cut. Put it in src/main.stet, with all the code from "A whole heat pump" on.
+
+```stet
+fn main() {
+  var sensors = Conditions<Condition>.of([:cold, :high_pressure])
+  var (pump, first_step) = chart.start()
+  perform(first_step)
+  chart.advance(edit pump, 0, sensors, perform)
+
+  wake(edit pump, edit sensors, 180, :time)  // The delay ends, but nothing starts.
+  Console.print("pressure falls")
+  wake(edit pump, edit sensors, 20, :sensor(:high_pressure, false))
+
+  // An event ends a sleep of 1000 seconds. None of them come off the delay that it starts.
+  wake(edit pump, edit sensors, 1000, :event(:satisfied))
+  Console.print("restart in {chart.ticks_left(pump, :delayed) else 0} s")
+  wake(edit pump, edit sensors, 180, :time)
+
+  // A defrost is 100 seconds away, and someone is in the shower. Put it off for five minutes.
+  wake(edit pump, edit sensors, 1220, :shift(:clear, 300))
+  Console.print("defrost in {chart.ticks_left(pump, :clear) else 0} s")
+  wake(edit pump, edit sensors, 400, :time)
+
+  // A power cut drops the relays, and restoring doesn't switch them.
+  Console.print("power cut")
+  pump = chart.restore(pump.save())
+  perform(chart.entries(pump))
+  chart.advance(edit pump, 0, sensors, perform)
+
+  wake(edit pump, edit sensors, 60, :event(:satisfied))
+}
+```
+
+Run it with `stet run`, and it prints:
+
+```text
+pressure falls
+compressor on
+compressor off
+restart in 180 s
+compressor on
+defrost in 400 s
+valve reversed
+power cut
+valve reversed
+compressor on
+compressor off
+valve back
+```
+
+demo/main.stet is a fuller heat pump. To try it, run `stet run demo/main.stet` in this package's folder.
+
 ## What fits
-- 64 modes, counting groups, and 64 conditions. There's no limit on events or transitions, but with 64 modes each event takes about 2 KB, even if nothing handles it.
-- 64 bits of timers. A timer takes one bit more than its length does, so 180 ticks take 9 bits, and 3,600 take 13. Alternatives share lanes, each as wide as its longest timer.
+A controller's state is two 64-bit words. One has a bit for each active mode, and the other has its timers, which count down side by side, each in a *lane* of bits.
+- A chart has room for 64 modes, counting groups, and 64 conditions. There's no limit on events or transitions, but with 64 modes each event takes about 2 KB, even if nothing handles it.
+- It has room for 64 bits of timers. A timer takes one bit more than its length does, so 180 ticks take 9 bits, and 3,600 take 13. Alternatives share lanes, each as wide as its longest timer.
 
 ## Speed
-bench/main.stet times a chart of 64 modes, with nine parallel parts and nine running timers. These figures are from one x86-64 core, and include reading the actions.
+Transitions are compiled to masks, which test, clear and set the bits of those words. bench/main.stet times a chart of 64 modes, with nine parallel parts and nine running timers. These figures are from one x86-64 core, and include reading the actions.
 
 | Work | Time |
 |-|-:|
@@ -285,4 +376,4 @@ These are tested by examples, and by running random charts against a plain state
 - The layout of the saved words, and that `can_run` tells different trees apart.
 - The three rules for an interlock between parallel parts.
 
-The code on this page is tested too, in a project of its own (test/). That covers the rule for waking, making a restored compressor wait, leaving room for a shift, and that a build names each kind of mistake in a chart.
+The code on this page is tested too, in a project of its own (test/). That covers the commands and output of both programs, the rule for waking, making a restored compressor wait, leaving room for a shift, and that a build names each kind of mistake in a chart.

@@ -1,9 +1,10 @@
 #!/bin/sh
-# Puts mistakes in README.md's chart and the demo's. Each has to stop the build, and be named.
+# Puts mistakes in README.md's charts and the demo's. Each has to stop the build, and be named.
 set -eu
 
 . test/readme/project.sh
-cp src/main.stet "$folder/readme"
+first_example stet > "$folder/first"
+heat_pump stet > "$folder/pump"
 as_importer demo/main.stet > "$folder/demo"
 
 status=0
@@ -22,15 +23,16 @@ add_row() { echo "s/Row { from: :running,/Row { $1 }, &/"; }
 no_timer='has a transition on timeout or is named as spent, but has no timer'
 crosses="clear can't lead to running, which is in a part parallel to it"
 
+expect_named first 's/:event(:satisfied)/:timeout/' "running $no_timer"
 expect_named demo 's/:event(:demand)/:timeout/' "idle $no_timer"
-expect_named readme "$(add_row 'from: :running, on: :timeout, to: :delayed')" "running $no_timer"
-expect_named readme "$(add_row 'from: :clear, on: :event(:frost), to: :running')" "$crosses"
+expect_named pump "$(add_row 'from: :running, on: :timeout, to: :delayed')" "running $no_timer"
+expect_named pump "$(add_row 'from: :clear, on: :event(:frost), to: :running')" "$crosses"
 
 cases=$(printf ' | extra_%s' $(seq 64))
 leaves=$(printf ', leaf(:extra_%s)' $(seq 64))
 
 # Each case of ChartError.
-for program in readme demo; do
+for program in pump demo; do
   expect_named $program "s/| running$/&$cases/; s/leaf(:running)/&$leaves/" \
     'a chart has room for 64 modes, counting its groups'
   expect_named $program "s/| high_pressure$/&$cases/" 'a chart has room for 64 conditions'

@@ -1,19 +1,12 @@
 #!/bin/sh
-# Runs README.md's example in a project of its own, as a user would.
+# Runs README.md's two programs as a user would. Each has to print just what README.md shows.
 set -eu
 
 . test/readme/project.sh
 
-expected='pressure falls
-compressor on
-compressor off
-restart in 180 s
-compressor on
-defrost in 400 s
-valve reversed
-power cut
-valve reversed
-compressor on
-compressor off
-valve back'
-test "$(stet run src/main.stet)" = "$expected"
+for program in first_example heat_pump; do
+  $program stet > src/main.stet
+  $program text > "$folder/expected"
+  stet run > "$folder/printed"
+  diff "$folder/expected" "$folder/printed"
+done

@@ -1,13 +1,17 @@
-# Goes to a new project that imports the package, and has README.md's code as its src/main.stet.
+# Goes to a new project that's made by README.md's commands, with its heat pump as src/main.stet.
 package=$PWD
 folder=$(mktemp -d)
 trap 'rm -rf "$folder"' EXIT
 
-stet new "$folder/user" tool empty
-cd "$folder/user"
-rm -f src/main.tests
-stet add "$package" acme/modes
-sed -n '/^```stet$/,/^```$/p' "$package/README.md" | grep -v '^```' > src/main.stet
+# README.md has two programs. These print one's blocks of a given kind: sh, stet or text.
+first_example() { sed '/^## A whole heat pump$/,$d' "$package/README.md" | blocks "$1"; }
+heat_pump() { sed '1,/^## A whole heat pump$/d' "$package/README.md" | blocks "$1"; }
+blocks() { sed -n '/^```'"$1"'$/,/^```$/p' | grep -v '^```'; }
 
 # Prints one of the package's own files, with the import that a user would write.
 as_importer() { sed 's|^import modes|import acme/modes|' "$package/$1"; }
+
+cd "$folder"
+first_example sh | sed 's|PATH/TO/THIS/FOLDER|"$package"|' > commands.sh
+. ./commands.sh
+heat_pump stet > src/main.stet
